@@ -1,19 +1,94 @@
 // The routes that define and show jobs.
+import error
 import json { Json }
 import server/http { Request, Response, SignedIn }
 import server/verbs { Verbs }
-import ./state { database, Job, Name }
+import ./cron { Cron }
+import ./job { Definition, GraceSeconds, Job, Name }
+import ./paging { Paging }
+import ./state { database }
 
-pub fn add_routes(edit router: http.Router<Text>) { router.write("PUT /jobs/:job", define) }
+pub fn add_routes(edit router: http.Router<Text>) {
+  router.write("PUT /jobs/:name", define)
+  router.read("GET /jobs/:name", show)
+  router.read("GET /jobs", list)
+}
 
-data Definition is Json { machine: Name }
-data JobView is Json { name: Text, machine: Text }
+data JobView {
+  name: Text,
+  machine: Text,
+  cron: Text,
+  grace_seconds: Int,
+  paused: Bool,
+  next_slot: Moment?,
+  warning: Text?,
+}
+
+JobView is Json { writes_null = true }
+
+const both_days_warning =
+  "A slot has to match both the day and the weekday, but most cron daemons run a job on either."
+
+fn view(name: Str, job: Job, now: Moment) -> JobView {
+  definition = job.definition
+  JobView {
+    name,
+    machine: definition.machine,
+    cron: definition.cron.text,
+    grace_seconds: definition.grace_seconds,
+    paused: definition.is_paused,
+    next_slot: job.schedule.next(now),
+    warning: if definition.cron.restricts_both_days { both_days_warning } else { none },
+  }
+}
+
+data JobForm is Json {
+  machine: Name,
+  cron: Text,
+  grace_seconds: GraceSeconds = 3600,
+  paused: Bool = false,
+}
 
 // Creates the job, or replaces its definition.
-fn define(caller: SignedIn<Text>, request: Request, job: Name, given: Definition) -> Response {
-  database.write(request, caller, (state, _) => {
-    status: u16 = if state.jobs.has(job) { 200 } else { 201 }
-    state.jobs.put(job, Job { machine: given.machine })
-    http.json_of(status, JobView { name: job, machine: given.machine })
+fn define(caller: SignedIn<Text>, request: Request, name: Name, form: JobForm) -> Response {
+  definition = Definition {
+    machine: form.machine,
+    cron: read_cron(form.cron),
+    grace_seconds: form.grace_seconds,
+    is_paused: form.paused,
+  }
+
+  database.write(request, caller, (state, tx) => {
+    existed = state.jobs.update(name, job => job.redefine(definition, tx.now))
+    if not existed { state.jobs.insert(name, Job(definition, tx.now)) }
+    http.json_of(if existed { 200 } else { 201 }, view(name, state.job(name), tx.now))
+  })
+}
+
+fn read_cron(text: Str) -> Cron {
+  cron.parse(text) catch invalid {
+    refusal = match invalid {
+      :not_five_fields => error.bad_request("needs five fields, or a shorthand such as @daily")
+      :bad_field(field) => error.bad_request("has an invalid {field} field")
+      :never_due => error.bad_request("names no date that exists")
+    }
+
+    fail error.with_field(refusal, "cron")
+  }
+}
+
+fn show(_: SignedIn<Text>, request: Request, name: Name) -> JobView {
+  now = Clock.now()
+  database.read(request, state => view(name, state.job(name), now))
+}
+
+data JobPage { jobs: List<JobView>, next: Text? }
+JobPage is Json { writes_null = true }
+
+fn list(_: SignedIn<Text>, request: Request, paging: Paging) -> JobPage {
+  now = Clock.now()
+  database.read(request, state => {
+    page = state.jobs.all().page(paging.cursor, paging.limit, (name, job) => view(name, job, now))
+    JobPage { jobs: page.items, next: page.next }
   })
 }

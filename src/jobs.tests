@@ -1,22 +1,62 @@
 import server/scenarios { anonymous, kill, start }
-import ./scenes { log_in, with_server }
+import ./scenes { job_json, log_in, with_server }
 
 test "a job is created once, and outlasts a crash" with scenarios {
   with_server(() => {
     admin = log_in("admin")
-    expect admin.put("/jobs/backup", `{"machine":"db1"}`).status() == 201
+    expect admin.put("/jobs/backup", job_json("0 2 * * *")).status() == 201
     kill()
     start([])
-    replaced = admin.put("/jobs/backup", `{"machine":"db2"}`)
+    expect admin.get("/jobs/backup").text_at("next_slot") == "2027-03-02T02:00:00.000Z"
+
+    replaced = admin.put("/jobs/backup", job_json("@hourly", "db2"))
     expect replaced.status() == 200 and replaced.text_at("machine") == "db2"
+    expect replaced.text_at("next_slot") == "2027-03-01T10:00:00.000Z"
   })
 }
 
-test "a stranger or a bad name can't define a job" with scenarios {
+test "a paused job has no next slot until it's resumed" with scenarios {
   with_server(() => {
     admin = log_in("admin")
-    expect anonymous().put("/jobs/backup", `{"machine":"db1"}`).status() == 401
-    expect admin.put("/jobs/Back%20up", `{"machine":"db1"}`).status() == 404
-    expect admin.put("/jobs/backup", `{"machine":""}`).status() == 400
+    for paused in [true, false, true, true, false] {
+      reply = admin.put("/jobs/backup", job_json("@hourly", paused: paused))
+      expect reply.json_at("next_slot")
+        == if paused { "null" } else { `"2027-03-01T10:00:00.000Z"` }
+    }
+  })
+}
+
+test "a stranger or a bad definition is refused" with scenarios {
+  with_server(() => {
+    admin = log_in("admin")
+    expect anonymous().put("/jobs/backup", job_json("@daily")).status() == 401
+    expect admin.put("/jobs/Back%20up", job_json("@daily")).status() == 404
+    expect admin.put("/jobs/backup", job_json("@daily", "")).status() == 400
+    expect admin.put("/jobs/backup", job_json("@daily").replace("600", "59")).status() == 400
+    expect admin.put("/jobs/backup", job_json("0 0 30 2 *")).status() == 400
+
+    refused = admin.put("/jobs/backup", job_json("0 24 * * *"))
+    expect refused.status() == 400 and refused.text_at("field") == "cron"
+    expect refused.contains("invalid hour field")
+    expect admin.get("/jobs/backup").status() == 404
+  })
+}
+
+test "a job that sets both day fields gets a warning" with scenarios {
+  with_server(() => {
+    admin = log_in("admin")
+    expect admin.put("/jobs/a", job_json("0 0 13 * fri")).text_at("warning").contains("both")
+    expect admin.put("/jobs/a", job_json("0 0 13 * *")).json_at("warning") == "null"
+  })
+}
+
+test "jobs are listed by name, a page at a time" with scenarios {
+  with_server(() => {
+    admin = log_in("admin")
+    for name in ["c", "a", "b"] { _ = admin.put("/jobs/{name}", job_json("@daily")) }
+    first = admin.get("/jobs?limit=2")
+    expect first.int_at("jobs.size") == 2 and first.text_at("jobs.0.name") == "a"
+    second = admin.get("/jobs?limit=2&cursor={first.text_at("next")}")
+    expect second.text_at("jobs.0.name") == "c" and second.json_at("next") == "null"
   })
 }

@@ -1,5 +1,6 @@
 // Helpers for tests that run the real server on a simulated network, disk and clock. Each scene
 // starts on Monday 2027-03-01, just after 09:00 UTC.
+import json
 import server/scenarios { TestClient, anonymous, as_user }
 import ./main
 
@@ -10,4 +11,14 @@ pub fn with_server(scene: fn()) {
 pub fn log_in(name: Str) -> TestClient {
   as_user(name)
     .with_login(anonymous().post("/login", "name={name}&password={name}+password", :form))
+}
+
+// The definition of a job that has ten minutes' grace.
+pub fn job_json(cron: Str, machine: Str = "db1", paused: Bool = false) -> Text {
+  json.object()
+    .put("machine", machine)
+    .put("cron", cron)
+    .put("grace_seconds", 600)
+    .put("paused", paused)
+    .finish()
 }

@@ -1,22 +1,16 @@
 // The stored data, and the rules that every change to it follows.
+import error
 import server/saved_state { Tx }
 import server/store
-
-const name_letters = ascii_set("abcdefghijklmnopqrstuvwxyz0123456789-_.")
-
-// The name of a job or a machine. It's safe in a URL and in a file's name.
-pub type Name = Text where is_name(it), "must be 1 to 253 of a-z, 0-9, '-', '_' and '.'"
-
-fn is_name(text: Str) -> Bool {
-  1 <= text.size <= 253 and not text.starts_with(".") and text.bytes.all(c => name_letters.has(c))
-}
-
-pub data Job { machine: Name }
+import ./job { Job }
 
 pub type State { pub jobs: store.Table<Text, Job> = store.Table() }
 pub State is store.Tables
 
 pub const database = saved_state.Database<State>.new()
+
+// Fails with 404 if there's no such job.
+pub fn State.job(self, name: Str) -> Job { error.found(@jobs.get(name)) }
 
 pub State is saved_state.Stored {
   keeps_members = true
