@@ -1,7 +1,7 @@
 // Helpers for tests that run the real server on a simulated network, disk and clock. Each scene
 // starts on Monday 2027-03-01, just after 09:00 UTC.
 import json
-import server/scenarios { TestClient, anonymous, as_user }
+import server/scenarios { Reply, TestClient, anonymous, as_user }
 import ./main
 
 pub fn with_server(scene: fn()) {
@@ -21,4 +21,9 @@ pub fn job_json(cron: Str, machine: Str = "db1", paused: Bool = false) -> Text {
     .put("grace_seconds", 600)
     .put("paused", paused)
     .finish()
+}
+
+// Returns the reply, which has the new person's id.
+pub fn add_person(admin: TestClient, name: Str) -> Reply {
+  admin.post("/people", json.object().put("name", name).put("password", "{name} password").finish())
 }
