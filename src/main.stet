@@ -10,11 +10,13 @@ import server/http
 import server/members
 import server/saved_state
 import ./jobs
+import ./machines
 import ./people
 import ./state { database }
 
 fn add_routes(edit router: http.Router<Text>) {
   people.add_routes(edit router)
+  machines.add_routes(edit router)
   jobs.add_routes(edit router)
   router.health("/healthz", () => true)
 }

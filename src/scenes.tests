@@ -27,3 +27,12 @@ pub fn job_json(cron: Str, machine: Str = "db1", paused: Bool = false) -> Text {
 pub fn add_person(admin: TestClient, name: Str) -> Reply {
   admin.post("/people", json.object().put("name", name).put("password", "{name} password").finish())
 }
+
+// Returns the reply, which has the key's `id` and its text, `key`.
+pub fn add_key(admin: TestClient, machine: Str) -> Reply {
+  admin.post("/machines/{machine}/keys", `{"password":"admin password"}`)
+}
+
+pub fn with_key(name: Str, key: Reply) -> TestClient {
+  as_user(name).with_header("authorization", "Bearer {key.text_at("key")}")
+}
