@@ -9,15 +9,20 @@ import server/config
 import server/http
 import server/members
 import server/saved_state
+import server/saved_state_disk
 import ./jobs
 import ./machines
 import ./people
+import ./runs
 import ./state { database }
+import ./uploads
 
 fn add_routes(edit router: http.Router<Text>) {
   people.add_routes(edit router)
   machines.add_routes(edit router)
   jobs.add_routes(edit router)
+  uploads.add_routes(edit router)
+  runs.add_routes(edit router)
   router.health("/healthz", () => true)
 }
 
@@ -37,7 +42,8 @@ pub fn main() {
 
   // Check the settings first, since opening the data may upgrade it, and that can't be undone.
   http_config.validate(host)
-  with saved_state.Store = database.open() {
+  store_options = saved_state.Options { files: uploads.quota }
+  with saved_state.Store = saved_state_disk.open(database, store_options) {
     members.add_admin_from_env("ADMIN_NAME", "ADMIN_PASSWORD", database)
     cores.each(config.core_count(port), _ => {
       http.serve(

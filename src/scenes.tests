@@ -36,3 +36,19 @@ pub fn add_key(admin: TestClient, machine: Str) -> Reply {
 pub fn with_key(name: Str, key: Reply) -> TestClient {
   as_user(name).with_header("authorization", "Bearer {key.text_at("key")}")
 }
+
+// Runs a scene with the admin, and the machine db1, whose job "backup" follows `cron`.
+pub fn with_job(cron: Str, scene: fn(TestClient, TestClient)) {
+  with_server(() => {
+    admin = log_in("admin")
+    expect admin.put("/jobs/backup", job_json(cron)).status() == 201
+    scene(admin, with_key("db1", add_key(admin, "db1")))
+  })
+}
+
+// The path of a run of "backup", for a start such as "03-01T10:00:02" in 2027.
+pub fn run_path(start: Str) -> Text { "/jobs/backup/runs/2027-{start}Z" }
+
+pub fn send_log(machine: TestClient, start: Str, log: Str = "done") -> Reply {
+  machine.call_with_bytes("PUT", run_path(start), log)
+}

@@ -1,0 +1,96 @@
+// The one route that machines call: it stores a run's log, and matches the run to its slot.
+import error
+import server/api_keys
+import server/attachments
+import server/http { Request, SignedIn }
+import server/rules
+import server/verbs { Verbs }
+import ./job { Name }
+import ./runs
+import ./state { database, KeptLog, Run, State }
+
+const max_log_bytes = 256 << 20
+
+// Each job has this much room for its logs.
+pub const quota = attachments.Options { max_bytes_per_owner: 64 << 30 }
+
+// How far a machine's clock may be ahead. Without a limit, one run from next year would fill a slot
+// that hasn't come, and pass for the job's newest until then.
+const max_clock_lead = 5m
+
+pub fn add_routes(edit router: http.Router<Text>) {
+  options = http.Options {
+    caller_kinds: ["team_key"],
+    max_body: max_log_bytes,
+    stream_body: true,
+    time_limit: 1h,
+  }
+
+  router.with(options, group => group.write_stream("PUT /jobs/:name/runs/:started_at", upload))
+}
+
+data Outcome is http.Query { exit_code: Int? }
+
+fn upload(
+  caller: SignedIn<Text>,
+  edit out: http.Stream,
+  request: Request,
+  name: Name,
+  started_at: Moment,
+  outcome: Outcome,
+) {
+  attachments.receive(
+    request,
+    rules.caller(caller),
+    database.upload_folder(),
+    max_log_bytes,
+    edit out,
+    database,
+    // This runs before the body is read, and again in the change that saves it.
+    (state, tx) => {
+      check_upload(state, name, api_keys.team_of(tx.members, caller), started_at, tx.now)
+      copy name
+    },
+    (state, tx, file) => {
+      is_new = record_run(edit state, name, started_at, outcome.exit_code, file, tx.now)
+      http.json_of(if is_new { 201 } else { 200 }, runs.find(state, name, started_at))
+    },
+  )
+}
+
+// Another machine's job gets 404, as if it didn't exist.
+fn check_upload(state: State, name: Str, machine: Text?, started_at: Moment, now: Moment) {
+  if machine != some(state.job(name).definition.machine) { fail error.not_found() }
+  if started_at > now + max_clock_lead {
+    fail error.bad_request("the run starts in the future", code: "future_run")
+  }
+}
+
+// Returns false if this very run was uploaded before, as when a wrapper retries.
+pub fn record_run(
+  edit state: State,
+  name: Str,
+  started_at: Moment,
+  exit_code: Int?,
+  file: attachments.File,
+  now: Moment,
+) -> Bool {
+  if state.runs.get((name, started_at)) is some(earlier) {
+    if earlier.log_sha256 == file.sha256 and earlier.exit_code == exit_code { return false }
+    fail error.conflict("another run of this job started at that time", code: "run_exists")
+  }
+
+  job = state.job(name)
+  slot = job.schedule.slot_for(started_at, job.grace())
+  state.runs.insert((name, started_at), Run {
+    machine: job.definition.machine,
+    exit_code,
+    received_at: now,
+    slot,
+    log_bytes: file.blob.size,
+    log_sha256: file.sha256,
+  })
+
+  state.logs.insert((name, started_at), KeptLog { file })
+  true
+}
