@@ -11,6 +11,7 @@ import server/members
 import server/saved_state
 import server/saved_state_disk
 import ./jobs
+import ./logs
 import ./machines
 import ./people
 import ./runs
@@ -23,6 +24,7 @@ fn add_routes(edit router: http.Router<Text>) {
   jobs.add_routes(edit router)
   uploads.add_routes(edit router)
   runs.add_routes(edit router)
+  logs.add_routes(edit router)
   router.health("/healthz", () => true)
 }
 

@@ -47,8 +47,8 @@ fn show(_: SignedIn<Text>, request: Request, name: Name, started_at: Moment) -> 
   database.read(request, state => find(state, name, started_at))
 }
 
-data RunPage { runs: List<RunView>, next: Text? }
-RunPage is Json { writes_null = true }
+pub data RunPage { runs: List<RunView>, next: Text? }
+pub RunPage is Json { writes_null = true }
 
 // Lists the whole history, newest first.
 fn list(_: SignedIn<Text>, request: Request, name: Name, paging: Paging) -> RunPage {

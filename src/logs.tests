@@ -1,0 +1,52 @@
+import gzip
+import server/scenarios { anonymous }
+import ./scenes { run_path, send_log, with_job }
+
+fn log_path(start: Str) -> Text { "{run_path(start)}/log" }
+
+test "a log is downloaded byte for byte, as a file" with scenarios {
+  with_job("@hourly", (admin, db1) => {
+    log: List<u8> = each([], [0, 255, '\n'], copy "<script>".bytes)
+    _ = db1.call_with_bytes("PUT", run_path("03-01T09:00:00"), log)
+    reply = admin.with_header("accept-encoding", "gzip").get(log_path("03-01T09:00:00"))
+    expect reply.status() == 200 and reply.bytes() == log
+    expect reply.header("content-type") == media_type
+    expect reply.header("content-disposition").contains("backup-20270301T090000Z.log")
+  })
+}
+
+test "a large log is compressed for a client that accepts gzip" with scenarios {
+  with_job("@hourly", (admin, db1) => {
+    log = "copied one more table\n".repeat(10_000)
+    _ = send_log(db1, "03-01T09:00:00", log)
+    packed = admin.with_header("accept-encoding", "br, gzip").get(log_path("03-01T09:00:00"))
+    expect packed.header("content-encoding") == "gzip" and packed.bytes().size < log.size / 10
+    expect packed.header("cache-control").contains("no-store")
+    expect gzip.decompress(packed.bytes(), log.size) == log.bytes
+
+    for accepted in ["identity", "gzip;q=0"] {
+      expect admin.with_header("accept-encoding", accepted).get(log_path("03-01T09:00:00")).body
+        == log
+    }
+  })
+}
+
+test "runs that start a microsecond apart each keep their own log" with scenarios {
+  with_job("@hourly", (admin, db1) => {
+    starts = ["03-01T09:00:00.000001", "03-01T09:00:00.000002"]
+    for start in starts { expect send_log(db1, start, start).status() == 201 }
+    listed = admin.get("/jobs/backup/logs")
+    expect listed.int_at("runs.size") == 2
+    expect admin.get("/jobs/backup/runs/{listed.text_at("runs.0.started_at")}/log").body
+      == starts[1]
+  })
+}
+
+test "only people can download a log" with scenarios {
+  with_job("@hourly", (admin, db1) => {
+    _ = send_log(db1, "03-01T09:00:00")
+    expect anonymous().get(log_path("03-01T09:00:00")).status() == 401
+    expect db1.get(log_path("03-01T09:00:00")).status() == 401
+    expect admin.get(log_path("03-01T09:00:01")).status() == 404
+  })
+}
