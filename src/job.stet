@@ -18,14 +18,20 @@ pub type GraceSeconds = Int where 60 <= it <= 2_678_400
 
 pub data Definition { machine: Name, cron: Cron, grace_seconds: GraceSeconds, is_paused: Bool }
 
-pub type Job { pub readonly definition: Definition, pub readonly schedule: Schedule }
+pub type Job {
+  pub readonly definition: Definition,
+  pub readonly schedule: Schedule,
+  // Every slot up to this time is recorded as filled or missing.
+  pub readonly checked_through: Moment,
+}
+
 pub Job is store.Row
 pub Job is Equal
 
 pub fn Job.new(definition: Definition, now: Moment) -> Job {
   var schedule = Schedule()
   if not definition.is_paused { schedule.follow(definition.cron, now) }
-  Job { definition, schedule }
+  Job { definition, schedule, checked_through: now }
 }
 
 pub fn Job.redefine(edit self, definition: Definition, now: Moment) {
@@ -45,3 +51,27 @@ pub fn Job.redefine(edit self, definition: Definition, now: Moment) {
 }
 
 pub fn Job.grace(self) -> Duration { Duration.from_seconds(@definition.grace_seconds) }
+
+// When the grace period of the first unchecked slot ends.
+pub fn Job.next_check(self) -> Moment? { (try @schedule.next(@checked_through)) + @grace() }
+
+// Returns the first unchecked slot and marks it as checked, if its grace period is over.
+pub fn Job.take_slot_to_check(edit self, now: Moment) -> Moment? {
+  claim identical(@definition, old @definition) and identical(@schedule, old @schedule)
+  claim @checked_through == (result else old @checked_through)
+  claim if result is some(slot) {
+    @schedule.has_slot(slot) and slot > old @checked_through and slot + @grace() <= now
+  }
+
+  // No slot is passed over.
+  claim every moment: Moment {
+    if @schedule.has_slot(moment) and moment > old @checked_through and moment + @grace() <= now {
+      result is some(slot) and slot <= moment
+    }
+  }
+
+  slot = try @schedule.next(@checked_through)
+  if now < slot + @grace() { return none }
+  @checked_through = slot
+  slot
+}

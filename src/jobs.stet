@@ -5,8 +5,9 @@ import server/http { Request, Response, SignedIn }
 import server/verbs { Verbs }
 import ./cron { Cron }
 import ./job { Definition, GraceSeconds, Job, Name }
+import ./missing
 import ./paging { Paging }
-import ./state { database }
+import ./state { database, State }
 
 pub fn add_routes(edit router: http.Router<Text>) {
   router.write("PUT /jobs/:name", define)
@@ -21,6 +22,7 @@ data JobView {
   grace_seconds: Int,
   paused: Bool,
   next_slot: Moment?,
+  overdue: Bool,
   warning: Text?,
 }
 
@@ -29,7 +31,7 @@ JobView is Json { writes_null = true }
 const both_days_warning =
   "A slot has to match both the day and the weekday, but most cron daemons run a job on either."
 
-fn view(name: Str, job: Job, now: Moment) -> JobView {
+fn view(state: State, name: Str, job: Job, now: Moment) -> JobView {
   definition = job.definition
   JobView {
     name,
@@ -38,6 +40,7 @@ fn view(name: Str, job: Job, now: Moment) -> JobView {
     grace_seconds: definition.grace_seconds,
     paused: definition.is_paused,
     next_slot: job.schedule.next(now),
+    overdue: missing.is_overdue(state, name),
     warning: if definition.cron.restricts_both_days { both_days_warning } else { none },
   }
 }
@@ -61,7 +64,7 @@ fn define(caller: SignedIn<Text>, request: Request, name: Name, form: JobForm) -
   database.write(request, caller, (state, tx) => {
     existed = state.jobs.update(name, job => job.redefine(definition, tx.now))
     if not existed { state.jobs.insert(name, Job(definition, tx.now)) }
-    http.json_of(if existed { 200 } else { 201 }, view(name, state.job(name), tx.now))
+    http.json_of(if existed { 200 } else { 201 }, view(state, name, state.job(name), tx.now))
   })
 }
 
@@ -79,7 +82,7 @@ fn read_cron(text: Str) -> Cron {
 
 fn show(_: SignedIn<Text>, request: Request, name: Name) -> JobView {
   now = Clock.now()
-  database.read(request, state => view(name, state.job(name), now))
+  database.read(request, state => view(state, name, state.job(name), now))
 }
 
 data JobPage { jobs: List<JobView>, next: Text? }
@@ -88,7 +91,8 @@ JobPage is Json { writes_null = true }
 fn list(_: SignedIn<Text>, request: Request, paging: Paging) -> JobPage {
   now = Clock.now()
   database.read(request, state => {
-    page = state.jobs.all().page(paging.cursor, paging.limit, (name, job) => view(name, job, now))
+    page =
+      state.jobs.all().page(paging.cursor, paging.limit, (name, job) => view(state, name, job, now))
     JobPage { jobs: page.items, next: page.next }
   })
 }

@@ -13,6 +13,7 @@ import server/saved_state_disk
 import ./jobs
 import ./logs
 import ./machines
+import ./missing
 import ./people
 import ./runs
 import ./state { database }
@@ -25,6 +26,7 @@ fn add_routes(edit router: http.Router<Text>) {
   uploads.add_routes(edit router)
   runs.add_routes(edit router)
   logs.add_routes(edit router)
+  missing.add_routes(edit router)
   router.health("/healthz", () => true)
 }
 

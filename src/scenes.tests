@@ -1,7 +1,8 @@
 // Helpers for tests that run the real server on a simulated network, disk and clock. Each scene
 // starts on Monday 2027-03-01, just after 09:00 UTC.
 import json
-import server/scenarios { Reply, TestClient, anonymous, as_user }
+import time
+import server/scenarios { Reply, TestClient, anonymous, as_user, checkpoint, move_clock, wait }
 import ./main
 
 pub fn with_server(scene: fn()) {
@@ -51,4 +52,16 @@ pub fn run_path(start: Str) -> Text { "/jobs/backup/runs/2027-{start}Z" }
 
 pub fn send_log(machine: TestClient, start: Str, log: Str = "done") -> Reply {
   machine.call_with_bytes("PUT", run_path(start), log)
+}
+
+// Sets the clock to a time such as "03-01T10:00:02" in 2027, and lets background work catch up.
+pub fn skip_to(target: Str) {
+  moment = time.parse("2027-{target}Z") else panic("a test's time is valid")
+  move_clock(moment - Moment.from_ms(checkpoint().at))
+  wait(5s)
+}
+
+// One time from each item of a list, as in "03-01T10:00".
+pub fn times_in(reply: Reply, list: Str, field: Str) -> List<Text> {
+  List.filled_by(reply.int_at("{list}.size"), i => copy reply.text_at("{list}.{i}.{field}")[5..16])
 }

@@ -22,8 +22,33 @@ pub data Run {
 // A log that's still kept. Removing this row frees the file.
 pub data KeptLog { file: attachments.File }
 
+// A job's name, and the time of the slot.
+pub type SlotKey = (Text, Moment)
+
+// `filled` has the start of the first run that arrived for it. A slot has no row until it's filled
+// or its grace period is over.
+pub type Slot = filled(Moment) | missing
+
+pub data JobIndexes { checks: store.Due }
+
+pub JobIndexes is store.Indexes<Text, Job> {
+  fn add_keys(edit self, _name: Text, job: Job) { @checks.add(job.next_check()) }
+}
+
+pub data SlotIndexes { missing_by_time: store.Index<Moment>, missing_by_job: store.Index<SlotKey> }
+
+pub SlotIndexes is store.Indexes<SlotKey, Slot> {
+  fn add_keys(edit self, key: SlotKey, slot: Slot) {
+    if slot is :missing {
+      @missing_by_time.add(key.1)
+      @missing_by_job.add(key)
+    }
+  }
+}
+
 pub type State {
-  pub jobs: store.Table<Text, Job> = store.Table(),
+  pub jobs: store.Table<Text, Job, store.InMemory, JobIndexes> = store.Table(),
+  pub slots: store.Table<SlotKey, Slot, store.OnDisk, SlotIndexes> = store.Table(),
   pub runs: store.Table<RunKey, Run, store.OnDisk> = store.Table(),
   pub logs: store.Table<RunKey, KeptLog> = store.Table(),
 }
@@ -41,12 +66,37 @@ pub State is saved_state.Stored {
 
   fn rules(before: State, after: State, edit tx: Tx) {
     // A new table won't compile until it's listed here.
-    State { jobs, runs, logs: _ } = after
+    State { jobs, slots, runs, logs: _ } = after
 
     jobs_stay = jobs.all_changes(before.jobs, (_, _, job) => job is not none)
     tx.guard_rule("a job is never removed", jobs_stay)
 
     runs_stay = runs.all_old_rows(before.runs, _ => false)
     tx.guard_rule("a run is never changed or removed", runs_stay)
+
+    filled_stays = slots.all_old_rows(before.slots, slot => slot is :missing)
+    tx.guard_rule("a slot that was filled stays filled", filled_stays)
+
+    // A run names one slot, so it can't fill a second.
+    filled_by_own_run = slots.all_changes(before.slots, ((name, time), _, slot) => {
+      some(:filled(started_at)) = slot else return true
+      runs.get((name, started_at))?.slot == some(time)
+    })
+
+    tx.guard_rule("a slot is filled only by a run that's matched to it", filled_by_own_run)
+
+    matched_is_filled = runs.all_changes(before.runs, ((name, _), _, run) => {
+      time = run?.slot else return true
+      slots.get((name, time)) is some(:filled(_))
+    })
+
+    tx.guard_rule("a run's slot is filled", matched_is_filled)
+
+    missing_after_grace = slots.all_changes(before.slots, ((name, time), _, slot) => {
+      if slot is not some(:missing) { return true }
+      jobs.get(name) is some(job) and job.schedule.has_slot(time) and time + job.grace() <= tx.now
+    })
+
+    tx.guard_rule("a slot is missing only after its grace period", missing_after_grace)
   }
 }

@@ -92,5 +92,11 @@ pub fn record_run(
   })
 
   state.logs.insert((name, started_at), KeptLog { file })
+
+  // This also clears a slot that was reported missing because the log was late.
+  if slot is some(time) and state.slots.get((name, time)) is not some(:filled(_)) {
+    state.slots.put((name, time), :filled(started_at))
+  }
+
   true
 }

@@ -1,0 +1,65 @@
+// Finds the slots whose grace period passed with no run, and lists them.
+import json { Json }
+import server/http { Request, SignedIn }
+import server/jobs
+import server/saved_state { Tx }
+import server/verbs { Verbs }
+import ./job { Name }
+import ./paging { Paging }
+import ./state { database, State }
+
+// Other writers wait for a change, so a backlog after an outage is checked in several.
+const slots_per_change = 500
+
+pub fn add_routes(edit router: http.Router<Text>) {
+  router.read("GET /missing", list_all)
+  router.read("GET /jobs/:name/missing", list_for_job)
+  router.background(() => jobs.when_due(database, s => s.jobs.times(it => it.checks), check_slots))
+}
+
+pub fn check_slots(edit state: State, edit tx: Tx, name: Str) {
+  var job = state.jobs.get(name) else panic("a job that's due is there")
+  for _ in 0..slots_per_change {
+    slot = job.take_slot_to_check(tx.now) else break
+    if not state.slots.has((name, slot)) { state.slots.insert((name, slot), :missing) }
+  }
+
+  state.jobs.put(name, job)
+}
+
+// Whether the job has missed a slot, and filled none since.
+pub fn is_overdue(state: State, name: Str) -> Bool {
+  state.slots.all().under(name).reversed().limit(1).values() is [:missing]
+}
+
+data MissingSlot is Json { job: Text, slot: Moment }
+
+data MissingPage { missing: List<MissingSlot>, next: Text? }
+MissingPage is Json { writes_null = true }
+
+data Window is http.Query { since: Moment = Moment.epoch() }
+
+// Both lists have the latest slot first.
+fn list_all(_: SignedIn<Text>, request: Request, window: Window, paging: Paging) -> MissingPage {
+  database.read(request, state => {
+    slots = state.slots.all_by(it => it.missing_by_time).from(window.since).reversed()
+    page = slots.page(paging.cursor, paging.limit, ((job, slot), _) => MissingSlot { job, slot })
+    MissingPage { missing: page.items, next: page.next }
+  })
+}
+
+fn list_for_job(
+  _: SignedIn<Text>,
+  request: Request,
+  name: Name,
+  window: Window,
+  paging: Paging,
+) -> MissingPage {
+  database.read(request, state => {
+    _ = state.job(name)
+    slots =
+      state.slots.all_by(it => it.missing_by_job).under(name).from((name, window.since)).reversed()
+    page = slots.page(paging.cursor, paging.limit, ((job, slot), _) => MissingSlot { job, slot })
+    MissingPage { missing: page.items, next: page.next }
+  })
+}
