@@ -1,6 +1,7 @@
 // A job: what the team has said about it, and the slots that follow from that.
 import server/store
 import ./cron { Cron }
+import ./retention { Policy }
 import ./schedule { Schedule }
 
 const name_letters = ascii_set("abcdefghijklmnopqrstuvwxyz0123456789-_.")
@@ -16,7 +17,13 @@ fn is_name(text: Str) -> Bool {
 // From a minute to 31 days.
 pub type GraceSeconds = Int where 60 <= it <= 2_678_400
 
-pub data Definition { machine: Name, cron: Cron, grace_seconds: GraceSeconds, is_paused: Bool }
+pub data Definition {
+  machine: Name,
+  cron: Cron,
+  grace_seconds: GraceSeconds,
+  keep: Policy,
+  is_paused: Bool,
+}
 
 pub type Job {
   pub readonly definition: Definition,

@@ -7,6 +7,7 @@ import ./cron { Cron }
 import ./job { Definition, GraceSeconds, Job, Name }
 import ./missing
 import ./paging { Paging }
+import ./retention { Policy }
 import ./state { database, State }
 
 pub fn add_routes(edit router: http.Router<Text>) {
@@ -20,6 +21,7 @@ data JobView {
   machine: Text,
   cron: Text,
   grace_seconds: Int,
+  keep: Policy,
   paused: Bool,
   next_slot: Moment?,
   overdue: Bool,
@@ -38,6 +40,7 @@ fn view(state: State, name: Str, job: Job, now: Moment) -> JobView {
     machine: definition.machine,
     cron: definition.cron.text,
     grace_seconds: definition.grace_seconds,
+    keep: definition.keep,
     paused: definition.is_paused,
     next_slot: job.schedule.next(now),
     overdue: missing.is_overdue(state, name),
@@ -49,6 +52,7 @@ data JobForm is Json {
   machine: Name,
   cron: Text,
   grace_seconds: GraceSeconds = 3600,
+  keep: Policy,  // This has no default, so that leaving it out can't shrink a job's counts.
   paused: Bool = false,
 }
 
@@ -58,6 +62,7 @@ fn define(caller: SignedIn<Text>, request: Request, name: Name, form: JobForm) -
     machine: form.machine,
     cron: read_cron(form.cron),
     grace_seconds: form.grace_seconds,
+    keep: form.keep,
     is_paused: form.paused,
   }
 

@@ -33,6 +33,7 @@ test "a stranger or a bad definition is refused" with scenarios {
     expect admin.put("/jobs/Back%20up", job_json("@daily")).status() == 404
     expect admin.put("/jobs/backup", job_json("@daily", "")).status() == 400
     expect admin.put("/jobs/backup", job_json("@daily").replace("600", "59")).status() == 400
+    expect admin.put("/jobs/backup", `{"machine":"db1","cron":"@daily"}`).text_at("field") == "keep"
     expect admin.put("/jobs/backup", job_json("0 0 30 2 *")).status() == 400
 
     refused = admin.put("/jobs/backup", job_json("0 24 * * *"))

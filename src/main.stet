@@ -15,6 +15,7 @@ import ./logs
 import ./machines
 import ./missing
 import ./people
+import ./pruning
 import ./runs
 import ./state { database }
 import ./uploads
@@ -27,6 +28,7 @@ fn add_routes(edit router: http.Router<Text>) {
   runs.add_routes(edit router)
   logs.add_routes(edit router)
   missing.add_routes(edit router)
+  pruning.add_nightly_work(edit router)
   router.health("/healthz", () => true)
 }
 

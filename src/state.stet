@@ -19,8 +19,9 @@ pub data Run {
   log_sha256: Text,
 }
 
-// A log that's still kept. Removing this row frees the file.
-pub data KeptLog { file: attachments.File }
+// A log that's still kept. Removing this row frees the file. Retention files it under its run's
+// slot, or under the run's start if that has no slot.
+pub data KeptLog { file: attachments.File, filed_at: Moment }
 
 // A job's name, and the time of the slot.
 pub type SlotKey = (Text, Moment)
@@ -46,11 +47,19 @@ pub SlotIndexes is store.Indexes<SlotKey, Slot> {
   }
 }
 
+pub data PruneIndexes { due: store.Due }
+
+pub PruneIndexes is store.Indexes<Text, Moment> {
+  fn add_keys(edit self, _name: Text, time: Moment) { @due.add(time) }
+}
+
 pub type State {
   pub jobs: store.Table<Text, Job, store.InMemory, JobIndexes> = store.Table(),
   pub slots: store.Table<SlotKey, Slot, store.OnDisk, SlotIndexes> = store.Table(),
   pub runs: store.Table<RunKey, Run, store.OnDisk> = store.Table(),
   pub logs: store.Table<RunKey, KeptLog> = store.Table(),
+  // The jobs that tonight's pruning hasn't finished with.
+  pub to_prune: store.Table<Text, Moment, store.InMemory, PruneIndexes> = store.Table(),
 }
 
 pub State is store.Tables
@@ -63,10 +72,11 @@ pub fn State.job(self, name: Str) -> Job { error.found(@jobs.get(name)) }
 pub State is saved_state.Stored {
   keeps_members = true
   keeps_files = true
+  keeps_jobs = true
 
   fn rules(before: State, after: State, edit tx: Tx) {
     // A new table won't compile until it's listed here.
-    State { jobs, slots, runs, logs: _ } = after
+    State { jobs, slots, runs, logs, to_prune: _ } = after
 
     jobs_stay = jobs.all_changes(before.jobs, (_, _, job) => job is not none)
     tx.guard_rule("a job is never removed", jobs_stay)
@@ -98,5 +108,18 @@ pub State is saved_state.Stored {
     })
 
     tx.guard_rule("a slot is missing only after its grace period", missing_after_grace)
+
+    newest_log_stays = logs.all_changes(before.logs, (key, _, log) => {
+      log is not none or logs.all().under(key.0).after(key).limit(1).count() > 0
+    })
+
+    tx.guard_rule("a job's newest log is never deleted", newest_log_stays)
+
+    // Each night's pruning begins with one change that has a row for every job.
+    tx.guard_rule(
+      "there are at most 10,000 jobs",
+      jobs.size() <= 10_000,
+      message: "There are too many jobs.",
+    )
   }
 }

@@ -91,7 +91,7 @@ pub fn record_run(
     log_sha256: file.sha256,
   })
 
-  state.logs.insert((name, started_at), KeptLog { file })
+  state.logs.insert((name, started_at), KeptLog { file, filed_at: slot else started_at })
 
   // This also clears a slot that was reported missing because the log was late.
   if slot is some(time) and state.slots.get((name, time)) is not some(:filled(_)) {

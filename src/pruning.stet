@@ -1,0 +1,53 @@
+// Prunes every job's logs at midnight UTC. Each job gets changes of its own, so that a large one
+// doesn't hold up uploads, and a restart carries on where it stopped.
+import server/http
+import server/jobs
+import server/saved_state { Tx }
+import ./state { database, State }
+
+const removals_per_change = 2000
+
+pub fn add_nightly_work(edit router: http.Router<Text>) {
+  router.background(() => jobs.every(database, "prune", 24h, begin_night))
+  router.background(() => {
+    jobs.when_due(
+      database,
+      s => s.to_prune.times(it => it.due),
+      (state, tx, name) => { prune_some(edit state, edit tx, name, removals_per_change) },
+    )
+  })
+}
+
+fn begin_night(edit state: State, edit tx: Tx) {
+  tx.allow_when_full()  // Pruning is what makes room.
+  for name in state.jobs.all().keys() { state.to_prune.put(name, tx.now) }
+}
+
+// Removes up to `limit` of the logs that the job doesn't keep. If more are left, it's due again.
+fn prune_some(edit state: State, edit tx: Tx, name: Str, limit: Size) {
+  tx.allow_when_full()
+  unwanted = unwanted_logs(state, name)
+  for started_at in unwanted.first_items(limit) { state.logs.remove((name, started_at)) }
+
+  if unwanted.size <= limit {
+    state.to_prune.remove(name)
+  } else {
+    _ = state.to_prune.update(name, due => { due += 1ms })
+  }
+}
+
+// Returns the starts of the runs whose logs the job doesn't keep.
+fn unwanted_logs(state: State, name: Str) -> List<Moment> {
+  var starts = List<Moment>(), filed_at = List<Moment>()
+  for row in state.logs.all().under(name).reversed() {
+    starts.push(row.key().1)
+    filed_at.push(row.value().filed_at)
+  }
+
+  var unwanted = List<Moment>()
+  for log, is_kept in state.job(name).definition.keep.keeps(filed_at) {
+    if not is_kept { unwanted.push(starts[log]) }
+  }
+
+  unwanted
+}
