@@ -36,6 +36,11 @@ pub Job is store.Row
 pub Job is Equal
 
 pub fn Job.new(definition: Definition, now: Moment) -> Job {
+  claim every moment: Moment {
+    result.schedule.has_slot(moment)
+      == (not definition.is_paused and moment > now and definition.cron.matches(moment))
+  }
+
   var schedule = Schedule()
   if not definition.is_paused { schedule.follow(definition.cron, now) }
   Job { definition, schedule, checked_through: now }

@@ -6,7 +6,7 @@ import server/saved_state { Tx }
 import server/verbs { Verbs }
 import ./job { Name }
 import ./paging { Paging }
-import ./state { database, State }
+import ./state { database, SlotKey, State }
 
 // Other writers wait for a change, so a backlog after an outage is checked in several.
 const slots_per_change = 500
@@ -18,8 +18,30 @@ pub fn add_routes(edit router: http.Router<Text>) {
 }
 
 pub fn check_slots(edit state: State, edit tx: Tx, name: Str) {
+  // Each slot that's marked as checked is recorded as filled or missing.
+  claim every moment: Moment {
+    if (old state).jobs.row(name) is some(before)
+        and state.jobs.row(name) is some(after)
+        and before.schedule.has_slot(moment)
+        and before.checked_through < moment <= after.checked_through {
+      state.slots.row((name, moment)) is not none
+    }
+  }
+
   var job = state.jobs.get(name) else panic("a job that's due is there")
+  spec first = job
   for _ in 0..slots_per_change {
+    invariant identical(job.schedule, first.schedule)
+      and identical(job.definition, first.definition)
+    invariant every key: SlotKey {
+      state.slots.row(key) == (old state).slots.row(key)
+        or ((old state).slots.row(key) is none
+          and state.slots.row(key) is some(:missing)
+          and key.0 == name
+          and job.schedule.has_slot(key.1)
+          and key.1 + job.grace() <= tx.now)
+    }
+
     slot = job.take_slot_to_check(tx.now) else break
     if not state.slots.has((name, slot)) { state.slots.insert((name, slot), :missing) }
   }

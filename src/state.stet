@@ -79,13 +79,20 @@ pub State is saved_state.Stored {
     State { jobs, slots, runs, logs, to_prune: _ } = after
 
     jobs_stay = jobs.all_changes(before.jobs, (_, _, job) => job is not none)
-    tx.guard_rule("a job is never removed", jobs_stay)
+    kept_jobs_stay = tx.keeps_rule("a job is never removed", jobs_stay)
+    proved require kept_jobs_stay
 
     runs_stay = runs.all_old_rows(before.runs, _ => false)
-    tx.guard_rule("a run is never changed or removed", runs_stay)
+    kept_runs_stay = tx.keeps_rule("a run is never changed or removed", runs_stay)
+    proved require kept_runs_stay
 
-    filled_stays = slots.all_old_rows(before.slots, slot => slot is :missing)
-    tx.guard_rule("a slot that was filled stays filled", filled_stays)
+    slots_only_fill = slots.all_changes(before.slots, (_, old_slot, slot) => {
+      old_slot is none or (old_slot is some(:missing) and slot is some(:filled(_)))
+    })
+
+    kept_slots_only_fill =
+      tx.keeps_rule("a recorded slot can only go from missing to filled", slots_only_fill)
+    proved require kept_slots_only_fill
 
     // A run names one slot, so it can't fill a second.
     filled_by_own_run = slots.all_changes(before.slots, ((name, time), _, slot) => {
@@ -93,21 +100,26 @@ pub State is saved_state.Stored {
       runs.get((name, started_at))?.slot == some(time)
     })
 
-    tx.guard_rule("a slot is filled only by a run that's matched to it", filled_by_own_run)
+    kept_filled_by_own_run =
+      tx.keeps_rule("a slot is filled only by a run that's matched to it", filled_by_own_run)
+    proved require kept_filled_by_own_run
 
     matched_is_filled = runs.all_changes(before.runs, ((name, _), _, run) => {
       time = run?.slot else return true
       slots.get((name, time)) is some(:filled(_))
     })
 
-    tx.guard_rule("a run's slot is filled", matched_is_filled)
+    kept_matched_is_filled = tx.keeps_rule("a run's slot is filled", matched_is_filled)
+    proved require kept_matched_is_filled
 
     missing_after_grace = slots.all_changes(before.slots, ((name, time), _, slot) => {
       if slot is not some(:missing) { return true }
       jobs.get(name) is some(job) and job.schedule.has_slot(time) and time + job.grace() <= tx.now
     })
 
-    tx.guard_rule("a slot is missing only after its grace period", missing_after_grace)
+    kept_missing_after_grace =
+      tx.keeps_rule("a slot is missing only after its grace period", missing_after_grace)
+    proved require kept_missing_after_grace
 
     newest_log_stays = logs.all_changes(before.logs, (key, _, log) => {
       log is not none or logs.all().under(key.0).after(key).limit(1).count() > 0

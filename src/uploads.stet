@@ -75,6 +75,12 @@ pub fn record_run(
   file: attachments.File,
   now: Moment,
 ) -> Bool {
+  claim if succeeds and result {
+    state.jobs.row(name) is some(job)
+      and state.runs.row((name, started_at)) is some(run)
+      and run.slot == job.schedule.slot_for(started_at, job.grace())
+  }
+
   if state.runs.get((name, started_at)) is some(earlier) {
     if earlier.log_sha256 == file.sha256 and earlier.exit_code == exit_code { return false }
     fail error.conflict("another run of this job started at that time", code: "run_exists")
