@@ -1,7 +1,13 @@
 import sim
 import tasks
+import server/attachments
+import server/saved_state
 import server/scenarios { TestClient, becomes_true, kill, move_clock, start, wait }
+import ./cron { at, valid }
+import ./job { Definition, Job }
+import ./retention { Policy }
 import ./scenes { job_json, send_log, skip_to, times_in, with_job }
+import ./uploads
 
 fn missing_at(person: TestClient, path: Str = "/jobs/backup/missing") -> List<Text> {
   times_in(person.get(path), "missing", "slot")
@@ -89,4 +95,66 @@ test "a log that arrives just as its grace period ends leaves nothing missing" w
 
     expect missing_at(admin).is_empty()
   })
+}
+
+table Plan | cron: Str      | every_minutes: Int {
+  often    | "*/5 * * * *"  | 5
+  seldom   | "*/20 * * * *" | 20
+  hourly   | "@hourly"      | 60
+}
+
+type Minutes = Int where 0 <= it <= 45
+type Step = pass(Minutes) | upload(Minutes) | follow(Plan) | pause | check
+
+// The model counts minutes from midnight, and lists every slot as its minute comes.
+test "the missing slots are those of a plain model" (steps: List<Step>) {
+  midnight = at("2027-03-01T00:00:00Z")
+  var state = State {}, plan: Plan? = :often, now = 0, slots = List<Int>(), filled = Set<Int>()
+  state.jobs.insert("a", Job(definition_for(:often, false), midnight))
+
+  for step in steps + [:check] {
+    var tx = saved_state.fake_tx("", midnight + 1m * now)
+    match step {
+      :pass(minutes) => for _ in 0..minutes {
+        now += 1
+        if plan is some(current) and now % current.every_minutes == 0 { slots.push(now) }
+      }
+      :upload(ago) => {
+        if slots.last_where(slot => 0 <= now - ago - slot < 10) is some(slot) { filled.add(slot) }
+        _ = uploads.record_run(
+          edit state,
+          "a",
+          tx.now - 1m * ago,
+          0,
+          attachments.fake_file(),
+          tx.now,
+        )
+      }
+      :follow(next) => {
+        plan = next
+        _ = state.jobs.update("a", job => job.redefine(definition_for(next, false), tx.now))
+      }
+      :pause => {
+        _ = state.jobs.update(
+          "a",
+          job => job.redefine(definition_for(plan else :often, true), tx.now),
+        )
+        plan = none
+      }
+      :check => {
+        while state.job("a").next_check() is some(due) and due <= tx.now {
+          check_slots(edit state, edit tx, "a")
+        }
+
+        expected = slots.filter(slot => slot + 10 <= now and not filled.has(slot))
+        found = state.slots.all_by(it => it.missing_by_time).keys()
+        expect found.map(key => key.1) == expected.map(slot => midnight + 1m * slot)
+      }
+    }
+  }
+}
+
+fn definition_for(plan: Plan, is_paused: Bool) -> Definition {
+  keep = Policy { days: 1, weeks: 0, months: 0 }
+  Definition { machine: "db1", cron: valid(plan.cron), grace_seconds: 600, keep, is_paused }
 }
