@@ -61,6 +61,7 @@ fn upload(
 // Another machine's job gets 404, as if it didn't exist.
 fn check_upload(state: State, name: Str, machine: Text?, started_at: Moment, now: Moment) {
   if machine != some(state.job(name).definition.machine) { fail error.not_found() }
+  if started_at < Moment.epoch() { fail error.bad_request("the run starts before 1970") }
   if started_at > now + max_clock_lead {
     fail error.bad_request("the run starts in the future", code: "future_run")
   }

@@ -61,6 +61,14 @@ test "a run may start five minutes ahead of the server's clock, and no more" wit
   })
 }
 
+test "a start before 1970 is refused" with scenarios {
+  with_job("@hourly", (_, db1) => {
+    expect db1.call_with_bytes("PUT", "/jobs/backup/runs/0000-01-01T00:00:00+23:00", "").status()
+      == 400
+    expect db1.call_with_bytes("PUT", "/jobs/backup/runs/1970-01-01T00:00:00Z", "").status() == 201
+  })
+}
+
 test "only a working key of the job's own machine can upload" with scenarios {
   with_job("@hourly", (admin, db1) => {
     key = add_key(admin, "db2")
