@@ -5,7 +5,8 @@ import server/jobs
 import server/saved_state { Tx }
 import ./state { database, State }
 
-const removals_per_change = 2000
+// Freeing a file edits about five rows, and a change should edit fewer than 10,000.
+const removals_per_change = 1000
 
 pub fn add_nightly_work(edit router: http.Router<Text>) {
   router.background(() => jobs.every(database, "prune", 24h, begin_night))

@@ -1,7 +1,7 @@
 import server/attachments
 import server/saved_state
 import server/scenarios {
-  TestClient, becomes_true, count_files_containing, day, kill, move_clock, start,
+  TestClient, becomes_true, count_files_containing, day, kill, move_clock, set_disk_fault, start,
 }
 import ./cron { at, valid }
 import ./job { Definition, Job }
@@ -88,4 +88,15 @@ test "a job is pruned in batches, by its own counts, and others are left alone" 
   prune_some(edit state, edit tx, "a", 3)
   expect state.logs.all().under("a").keys() == [("a", start + 36h), ("a", start + 60h)]
   expect state.logs.count_under("ab") == 6 and state.to_prune.all().keys() == ["ab"]
+}
+
+test "a full disk at midnight only delays pruning" with scenarios {
+  with_job("@yearly", (admin, db1) => {
+    for start in ["03-01T07:00:00", "03-01T08:00:00"] { _ = send_log(db1, start) }
+    set_disk_fault(:full)
+    expect send_log(db1, "03-01T09:00:00").status() == 507
+    skip_to("03-02T00:00:00")
+    set_disk_fault(:ok)
+    expect becomes_true(5m, () => kept_logs(admin) == ["03-01T08:00"])
+  })
 }
