@@ -24,3 +24,32 @@
 5. A job's newest log is never deleted.
 6. A run that was accepted stays in the history, even after its log is pruned.
 7. Only a job's own machine can upload its runs, and only the team's people can read them.
+
+## Other rules
+- An expression has five fields with lists, ranges, steps and three-letter names, or is a shorthand
+  such as `@daily`. `@reboot`, `L`, `#`, `?` and one that names only dates like 30 February are
+  refused.
+- A job runs on one machine. For the same work on several, define a job for each, so that one can't
+  cover for another.
+- A job has slots only from when it's defined, and none while it's paused. To retire a job, pause
+  it: it can't be deleted. A paused job still takes uploads and is still pruned.
+- A run is matched to the latest slot at or before its start, if it started within that slot's grace
+  period. Any other run, such as a rerun by hand hours later, is kept with no slot. Several runs may
+  be matched to one slot.
+- The grace period is from a minute to 31 days. It should cover the job's running time too, since
+  the log comes at the end. A log that arrives later still fills its slot, which is then no longer
+  missing.
+- A new grace period applies to the slots that are still waiting, and to later uploads. It doesn't
+  take back a slot that's already missing.
+- A run is identified by its job and its start. The same log and exit code again get 200, and
+  different ones get 409. A start before 1970, or over five minutes ahead of the server, gets 400.
+- A run that exits with an error fills its slot, and is kept or pruned like any other.
+- Pruning is at midnight UTC, or at the next start if the service was down then. A week begins on
+  Monday. A log counts toward the day of its slot, or of its start if it has none, and "newest" goes
+  by start, not by upload.
+- Everyone on the team can read every log and redefine every job. Only an admin manages people and
+  keys, and a key works until it's revoked. For a forgotten password, the admin removes the person
+  and adds them again. For a lost admin, restart with a new `ADMIN_NAME`.
+- The limits are 256 MiB for a log, 64 GiB and 100,000 kept logs for a job, 10,000 for each count in
+  `keep`, and 10,000 jobs. A run whose log is refused isn't recorded, so its slot goes missing. The
+  wrapper then prints the log, for cron to mail.
