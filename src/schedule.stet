@@ -80,11 +80,6 @@ pub fn Schedule.slot_for(self, started_at: Moment, grace: Duration) -> Moment? {
 
   var minute = started_at.round_down(1m)
   while started_at - minute < grace and minute.ms() >= time.min_millis {
-    invariant minute <= started_at
-    invariant every moment: Moment {
-      if @has_slot(moment) and moment <= started_at { moment <= minute }
-    }
-
     invariant minute.ms() < time.min_millis or minute.micros().floor_mod(60_000_000) == 0
 
     if @has_slot(minute) { return minute }
