@@ -47,6 +47,7 @@
 - Pruning is at midnight UTC, or at the next start if the service was down then. A week begins on
   Monday. A log counts toward the day of its slot, or of its start if it has none, and "newest" goes
   by start, not by upload.
+- Long JSON replies are gzipped for a client that accepts that. Logs are sent uncompressed.
 - Everyone on the team can read every log and redefine every job. Only an admin manages people and
   keys, and a key works until it's revoked. For a forgotten password, the admin removes the person
   and adds them again. For a lost admin, restart with a new `ADMIN_NAME`.

@@ -28,7 +28,7 @@ the job's name before its command. The wrapper needs only sh and curl. To try it
 
     wrapper/archive-run backup echo "all done"
     started_at=$(api /jobs/backup/logs | sed 's/.*"started_at":"\([^"]*\)".*/\1/')
-    api /jobs/backup/runs/$started_at/log --compressed
+    api /jobs/backup/runs/$started_at/log
     api /missing
 
 ## Routes
@@ -39,7 +39,7 @@ the job's name before its command. The wrapper needs only sh and curl. To try it
 | `PUT /jobs/:name/runs/:started_at` | machine | Uploads the body as a run's log, with an optional `?exit_code=` |
 | `GET /jobs/:name/runs`, `/jobs/:name/runs/:started_at` | person | Shows the history, including the runs whose logs were pruned |
 | `GET /jobs/:name/logs` | person | Lists the runs whose logs are kept |
-| `GET /jobs/:name/runs/:started_at/log` | person | Downloads a log, gzipped if it's 1 KiB or more and the client accepts that. A pruned one gets 410 |
+| `GET /jobs/:name/runs/:started_at/log` | person | Downloads a log, exactly as it was uploaded. A pruned one gets 410 |
 | `GET /missing`, `/jobs/:name/missing` | person | Lists the missing slots, or with `?since=` those from that time on |
 | `POST /login`, `/logout`, `/password` | person | Logs in with `name` and `password`, logs out, or replaces `password` with `new_password` |
 | `GET`, `POST /people`; `DELETE /people/:id` | admin | Lists people, adds one with a `name` and `password`, or removes one |

@@ -2,8 +2,6 @@
 import error
 import zone
 import server/attachments
-import server/blobs
-import server/compression
 import server/http { Request, SignedIn }
 import server/verbs { Verbs }
 import ./job { Name }
@@ -12,9 +10,6 @@ import ./runs { RunPage }
 import ./state { database }
 
 const media_type = "text/plain; charset=utf-8"
-
-// A shorter log gains nothing from compression.
-const min_gzipped_bytes = 1024
 
 pub fn add_routes(edit router: http.Router<Text>) {
   router.read("GET /jobs/:name/logs", list)
@@ -48,25 +43,5 @@ fn download(
   })
 
   file_name = "{name}-{zone.format("%Y%m%dT%H%M%SZ", started_at)}.log"
-
-  // send_gzipped reads the header properly. This only spares the other clients its chunked
-  // response, which has no length and can't be resumed.
-  names_gzip = request.header("accept-encoding")?.lower_ascii().contains("gzip") else false
-  if file.blob.size < min_gzipped_bytes or not names_gzip {
-    return attachments.send(
-      request,
-      database.upload_folder(),
-      file,
-      media_type,
-      file_name,
-      edit out,
-    )
-  }
-
-  // A log never changes and has nothing of the request's in it, so asking for it again and again
-  // tells an eavesdropper no more than one length.
-  headers = http.user_file_download(media_type, file_name, [])
-  compression.send_gzipped(request, edit out, headers, add => {
-    blobs.read(database.upload_folder(), file.blob, 0, file.blob.size, chunk => add(chunk))
-  })
+  attachments.send(request, database.upload_folder(), file, media_type, file_name, edit out)
 }

@@ -15,19 +15,24 @@ test "a log is downloaded byte for byte, as a file" with scenarios {
   })
 }
 
-test "a large log is compressed for a client that accepts gzip" with scenarios {
+test "a large log arrives whole whatever the client accepts, and isn't cached" with scenarios {
   with_job("@hourly", (admin, db1) => {
     log = "copied one more table\n".repeat(10_000)
     _ = send_log(db1, "03-01T09:00:00", log)
-    packed = admin.with_header("accept-encoding", "br, gzip").get(log_path("03-01T09:00:00"))
-    expect packed.header("content-encoding") == "gzip" and packed.bytes().size < log.size / 10
-    expect packed.header("cache-control").contains("no-store")
-    expect gzip.decompress(packed.bytes(), log.size) == log.bytes
-
-    for accepted in ["identity", "gzip;q=0"] {
-      expect admin.with_header("accept-encoding", accepted).get(log_path("03-01T09:00:00")).body
-        == log
+    for accepted in ["br, gzip", "identity", "gzip;q=0"] {
+      reply = admin.with_header("accept-encoding", accepted).get(log_path("03-01T09:00:00"))
+      expect reply.body == log and reply.header("cache-control").contains("no-store")
     }
+  })
+}
+
+test "a long list of logs is compressed for a client that accepts gzip" with scenarios {
+  with_job("@hourly", (admin, db1) => {
+    for second in 0..10 { _ = send_log(db1, "03-01T09:00:0{second}") }
+    plain = admin.get("/jobs/backup/logs")
+    packed = admin.with_header("accept-encoding", "gzip").get("/jobs/backup/logs")
+    expect packed.header("content-encoding") == "gzip"
+    expect gzip.decompress(packed.bytes(), plain.body.size) == plain.bytes()
   })
 }
 

@@ -5,6 +5,7 @@ import cores
 import settings
 import system
 import server/auth
+import server/compression
 import server/config
 import server/http
 import server/members
@@ -60,6 +61,7 @@ pub fn main() {
         http.coded_errors,
         add_routes,
         store: database.upkeep(),
+        order: compression.Gzipped(),
       )
     })
   }

@@ -43,7 +43,7 @@ status=0
 "$wrapper" unknown echo "not lost" 2>refused
 grep -q "not lost" refused || fail "the wrapper dropped a log that it couldn't upload"
 
-seq -f '%0999.0f' 1 300000 | head -c "$max_log_bytes" >largest
+seq 1 40000000 | head -c "$max_log_bytes" >largest
 "$wrapper" large cat largest
 
 # Both runs are really on the disk.
@@ -57,7 +57,6 @@ run=/jobs/small/runs/$(call /jobs/small/runs | field started_at)
 
 run=/jobs/large/runs/$(call /jobs/large/runs | field started_at)
 call "$run/log" | cmp - largest
-call "$run/log" -H 'Accept-Encoding: gzip' | gunzip | cmp - largest
 
 echo >>largest
 status=$(curl -s -o /dev/null -w '%{http_code}' -H "Authorization: Bearer $(cat key)" \
