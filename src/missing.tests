@@ -58,6 +58,42 @@ test "a slot that's waiting is still owed after the job is changed or paused" wi
   })
 }
 
+test "a longer grace period holds a waiting slot, and doesn't take back a missing one"
+    with scenarios {
+  with_job("@hourly", (admin, _) => {
+    skip_to("03-01T11:05:00")
+    _ = admin.put("/jobs/backup", job_json("@hourly", grace: 2h))
+    skip_to("03-01T12:59:54")
+    expect missing_at(admin) == ["03-01T10:00"]
+    wait(4s)
+    expect missing_at(admin) == ["03-01T11:00", "03-01T10:00"]
+  })
+}
+
+test "a shorter grace period makes a waiting slot missing at once" with scenarios {
+  with_job("@hourly", (admin, _) => {
+    skip_to("03-01T10:05:00")
+    expect missing_at(admin).is_empty()
+    _ = admin.put("/jobs/backup", job_json("@hourly", grace: 2m))
+    expect becomes_true(3s, () => missing_at(admin) == ["03-01T10:00"])
+  })
+}
+
+test "a new grace period applies to later uploads, and not to earlier ones" with scenarios {
+  with_job("@hourly", (admin, db1) => {
+    skip_to("03-01T11:30:00")
+    expect send_log(db1, "03-01T10:20:00").json_at("slot") == "null"
+
+    _ = admin.put("/jobs/backup", job_json("@hourly", grace: 25m))
+    expect send_log(db1, "03-01T10:20:00").json_at("slot") == "null"  // a retry
+    expect send_log(db1, "03-01T11:20:00").text_at("slot") == "2027-03-01T11:00:00.000Z"
+
+    _ = admin.put("/jobs/backup", job_json("@hourly", grace: 1m))
+    expect send_log(db1, "03-01T10:01:00").json_at("slot") == "null"
+    expect missing_at(admin) == ["03-01T10:00"]
+  })
+}
+
 test "every job's missing slots are listed together, by time" with scenarios {
   with_job("@hourly", (admin, _) => {
     _ = admin.put("/jobs/audit", job_json("30 * * * *"))
@@ -104,57 +140,58 @@ table Plan | cron: Str      | every_minutes: Int {
 }
 
 type Minutes = Int where 0 <= it <= 45
-type Step = pass(Minutes) | upload(Minutes) | follow(Plan) | pause | check
+type GraceMinutes = Int where 1 <= it <= 45
+type Step = pass(Minutes) | upload(Minutes) | follow(Plan) | pause | allow(GraceMinutes) | check
 
 // The model counts minutes from midnight, and lists every slot as its minute comes.
 test "the missing slots are those of a plain model" (steps: List<Step>) {
   midnight = at("2027-03-01T00:00:00Z")
-  var state = State {}, plan: Plan? = :often, now = 0, slots = List<Int>(), filled = Set<Int>()
-  state.jobs.insert("a", Job(definition_for(:often, false), midnight))
+  var plan = Plan.often, is_paused = false, grace: GraceMinutes = 10, now = 0
+  var slots = List<Int>(), starts = Set<Int>(), filled = Set<Int>(), overdue = Set<Int>()
+  var state = State {}
+  state.jobs.insert("a", Job(definition_for(plan, grace, is_paused), midnight))
 
   for step in steps + [:check] {
     var tx = saved_state.fake_tx("", midnight + 1m * now)
     match step {
       :pass(minutes) => for _ in 0..minutes {
         now += 1
-        if plan is some(current) and now % current.every_minutes == 0 { slots.push(now) }
+        if not is_paused and now % plan.every_minutes == 0 { slots.push(now) }
       }
       :upload(ago) => {
-        if slots.last_where(slot => 0 <= now - ago - slot < 10) is some(slot) { filled.add(slot) }
-        _ = uploads.record_run(
-          edit state,
-          "a",
-          tx.now - 1m * ago,
-          0,
-          attachments.fake_file(),
-          tx.now,
-        )
+        file = attachments.fake_file()
+        _ = uploads.record_run(edit state, "a", tx.now - 1m * ago, 0, file, tx.now)
+        if starts.has(now - ago) { continue }
+        starts.add(now - ago)
+        if slots.last_where(slot => 0 <= now - ago - slot < grace) is some(slot) {
+          filled.add(slot)
+        }
       }
-      :follow(next) => {
-        plan = next
-        _ = state.jobs.update("a", job => job.redefine(definition_for(next, false), tx.now))
-      }
-      :pause => {
-        _ = state.jobs.update(
-          "a",
-          job => job.redefine(definition_for(plan else :often, true), tx.now),
-        )
-        plan = none
-      }
+      :follow(next) => (plan, is_paused) = (next, false)
+      :pause => is_paused = true
+      :allow(minutes) => grace = minutes
       :check => {
         while state.job("a").next_check() is some(due) and due <= tx.now {
           check_slots(edit state, edit tx, "a")
         }
 
-        expected = slots.filter(slot => slot + 10 <= now and not filled.has(slot))
+        overdue.extend(slots.filter(slot => slot + grace <= now))
+        expected = slots.filter(slot => overdue.has(slot) and not filled.has(slot))
         found = state.slots.all_by(it => it.missing_by_time).keys()
         expect found.map(key => key.1) == expected.map(slot => midnight + 1m * slot)
       }
     }
+
+    if step is :follow(_) | :pause | :allow(_) {
+      _ = state.jobs.update(
+        "a",
+        job => job.redefine(definition_for(plan, grace, is_paused), tx.now),
+      )
+    }
   }
 }
 
-fn definition_for(plan: Plan, is_paused: Bool) -> Definition {
+fn definition_for(plan: Plan, grace: GraceMinutes, is_paused: Bool) -> Definition {
   keep = Policy { days: 1, weeks: 0, months: 0 }
-  Definition { machine: "db1", cron: valid(plan.cron), grace_seconds: 600, keep, is_paused }
+  Definition { machine: "db1", cron: valid(plan.cron), grace_seconds: grace * 60, keep, is_paused }
 }

@@ -14,13 +14,17 @@ pub fn log_in(name: Str) -> TestClient {
     .with_login(anonymous().post("/login", "name={name}&password={name}+password", :form))
 }
 
-// The definition of a job that has ten minutes' grace, and keeps two days, two weeks and two
-// months.
-pub fn job_json(cron: Str, machine: Str = "db1", paused: Bool = false) -> Text {
+// The definition of a job that keeps two days, two weeks and two months.
+pub fn job_json(
+  cron: Str,
+  machine: Str = "db1",
+  paused: Bool = false,
+  grace: Duration = 10m,
+) -> Text {
   json.object()
     .put("machine", machine)
     .put("cron", cron)
-    .put("grace_seconds", 600)
+    .put("grace_seconds", grace.seconds())
     .object("keep", json.object().put("days", 2).put("weeks", 2).put("months", 2))
     .put("paused", paused)
     .finish()
