@@ -35,10 +35,13 @@ pub type Job {
 pub Job is store.Row
 pub Job is Equal
 
+// Whether a job with this definition is due at `moment`.
+spec fn Definition.is_due(self, moment: Moment) -> Bool { not @is_paused and @cron.matches(moment) }
+
 pub fn Job.new(definition: Definition, now: Moment) -> Job {
+  claim result.definition == definition and result.checked_through == now
   claim every moment: Moment {
-    result.schedule.has_slot(moment)
-      == (not definition.is_paused and moment > now and definition.cron.matches(moment))
+    result.schedule.has_slot(moment) == (moment > now and definition.is_due(moment))
   }
 
   var schedule = Schedule()
@@ -47,25 +50,40 @@ pub fn Job.new(definition: Definition, now: Moment) -> Job {
 }
 
 pub fn Job.redefine(edit self, definition: Definition, now: Moment) {
+  claim @definition == definition
   claim every moment: Moment {
-    if moment <= now {
-      @schedule.has_slot(moment) == (old @schedule).has_slot(moment)
+    @schedule.has_slot(moment)
+      == if moment <= now { (old @schedule).has_slot(moment) } else { definition.is_due(moment) }
+  }
+
+  // No slot passes for checked that wasn't.
+  claim every moment: Moment {
+    if @schedule.has_slot(moment) and moment <= @checked_through {
+      (old @schedule).has_slot(moment) and moment <= old @checked_through
     }
   }
 
-  if definition.is_paused {
-    @schedule.stop(now)
-  } else if @definition.is_paused or definition.cron != @definition.cron {
-    @schedule.follow(definition.cron, now)
-  }
-
+  if definition.is_paused { @schedule.stop(now) } else { @schedule.follow(definition.cron, now) }
   @definition = definition
+  @checked_through = min(@checked_through, now)  // The clock may have been set back.
 }
 
-pub fn Job.grace(self) -> Duration { Duration.from_seconds(@definition.grace_seconds) }
+pub fn Job.grace(self) -> Duration {
+  claim result.micros() == @definition.grace_seconds * 1_000_000
+
+  Duration.from_seconds(@definition.grace_seconds)
+}
 
 // When the grace period of the first unchecked slot ends.
-pub fn Job.next_check(self) -> Moment? { (try @schedule.next(@checked_through)) + @grace() }
+pub fn Job.next_check(self) -> Moment? {
+  claim every moment: Moment {
+    if @schedule.has_slot(moment) and moment > @checked_through {
+      result is some(check) and check <= moment + @grace()
+    }
+  }
+
+  (try @schedule.next(@checked_through)) + @grace()
+}
 
 // Returns the first unchecked slot and marks it as checked, if its grace period is over.
 pub fn Job.take_slot_to_check(edit self, now: Moment) -> Moment? {

@@ -1,4 +1,4 @@
-import server/scenarios { anonymous, kill, start }
+import server/scenarios { anonymous, kill, move_clock, start }
 import ./scenes { job_json, log_in, with_server }
 
 test "a job is created once, and outlasts a crash" with scenarios {
@@ -23,6 +23,17 @@ test "a paused job has no next slot until it's resumed" with scenarios {
       expect reply.json_at("next_slot")
         == if paused { "null" } else { `"2027-03-01T10:00:00.000Z"` }
     }
+  })
+}
+
+test "a job that was made while the clock was ahead is mended by defining it again" with scenarios {
+  with_server(() => {
+    admin = log_in("admin")
+    move_clock(24h)
+    _ = admin.put("/jobs/backup", job_json("@hourly"))
+    move_clock(-24h)
+    expect admin.put("/jobs/backup", job_json("@hourly")).text_at("next_slot")
+      == "2027-03-01T10:00:00.000Z"
   })
 }
 

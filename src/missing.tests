@@ -120,6 +120,17 @@ test "the slots that passed during an outage are all found" with scenarios {
   })
 }
 
+test "a job that's defined again after the clock was set back has its slots checked"
+    with scenarios {
+  with_job("@daily", (admin, _) => {
+    skip_to("03-02T09:00:00")
+    skip_to("03-01T09:30:00")
+    _ = admin.put("/jobs/backup", job_json("@hourly"))
+    skip_to("03-01T10:30:00")
+    expect missing_at(admin, "/missing").has("03-01T10:00")
+  })
+}
+
 test "a log that arrives just as its grace period ends leaves nothing missing" with scenarios {
   with_job("@hourly", (admin, db1) => {
     skip_to("03-01T10:09:54")

@@ -42,8 +42,17 @@ pub fn Schedule.follow(edit self, cron: Cron, now: Moment) {
       == if moment <= now { (old self).has_slot(moment) } else { cron.matches(moment) }
   }
 
+  if @is_following(cron, now) { return }  // Saving the same job again mustn't grow its row.
   @stop(now)
   @spans.push(Span { cron, after: now, until: none })
+}
+
+fn Schedule.is_following(self, cron: Cron, now: Moment) -> Bool {
+  current = @spans.last() else return false
+  current.cron == cron
+    and current.after <= now
+    and current.until is none
+    and @spans[..@spans.size - 1].all(span => span.until is some(until) and until <= now)
 }
 
 // Leaves no slot after `now`.

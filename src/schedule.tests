@@ -44,3 +44,11 @@ test "a change made after the clock was set back replaces all that follows it" {
   schedule.follow(valid("@daily"), at("2027-03-01T10:30:00Z"))
   expect schedule.next(at("2027-03-01T10:00:00Z")) == at("2027-03-02T00:00:00Z")
 }
+
+test "following the same expression again adds nothing" {
+  var schedule = hourly_from("2027-03-01T09:00:00Z")
+  schedule.follow(valid("@daily"), at("2027-03-01T10:00:00Z"))
+  before = copy schedule
+  schedule.follow(valid("@daily"), at(each("2027-03-01T10:00:00Z", "2027-04-01T00:00:00Z")))
+  expect schedule == before
+}
