@@ -5,7 +5,7 @@ import server/scenarios {
 }
 import ./cron { at, valid }
 import ./job { Definition, Job }
-import ./retention { Policy }
+import ./retention { Few, ModelLog, Policy, kept_by_model }
 import ./scenes { job_json, run_path, send_log, skip_to, times_in, with_job }
 import ./uploads
 
@@ -46,6 +46,20 @@ test "a run that starts after midnight is filed under its slot's day" with scena
   })
 }
 
+test "the latest day keeps its log when a longer grace period files a newer one earlier"
+    with scenarios {
+  with_job("59 23 * * *", (admin, db1) => {
+    skip_to("03-02T23:00:00")
+    expect send_log(db1, "03-02T06:00:00").json_at("slot") == "null"
+    one_day = job_json("59 23 * * *", grace: 12h).replace(`"days":2`, `"days":1`)
+    expect admin.put("/jobs/backup", one_day).int_at("keep.days") == 1
+    expect send_log(db1, "03-02T07:00:00").text_at("slot") == "2027-03-01T23:59:00.000Z"
+    _ = send_log(db1, "03-02T05:00:00")
+    skip_to("03-03T00:00:00")
+    expect kept_logs(admin) == ["03-02T07:00", "03-02T06:00"]
+  })
+}
+
 test "a job that stops keeps its logs, and a night that's missed is made up" with scenarios {
   with_job("@yearly", (admin, db1) => {
     for start in ["02-28T08:00:00", "03-01T07:00:00", "03-01T08:00:00"] { _ = send_log(db1, start) }
@@ -56,38 +70,119 @@ test "a job that stops keeps its logs, and a night that's missed is made up" wit
   })
 }
 
-test "a job is pruned in batches, by its own counts, and others are left alone" {
-  start = at("2027-03-01T00:00:00Z")
-  var state = State {}, tx = saved_state.fake_tx("", start + 240h)
-  for name in ["a", "ab"] {
-    keep = Policy { days: if name == "a" { 2 } else { 1 }, weeks: 0, months: 0 }
-    definition = Definition {
-      machine: "db1",
-      cron: valid("@daily"),
-      grace_seconds: 60,
-      keep,
-      is_paused: false,
-    }
+// A Monday, which is also the first of a month.
+fn hour(n: Int) -> Moment { at("2027-03-01T00:00:00Z") + 1h * n }
 
-    state.jobs.insert(name, Job(definition, start))
-    for hour in 0..72 by 12 {
-      _ = uploads.record_run(
-        edit state,
-        name,
-        start + 1h * hour,
-        0,
-        attachments.fake_file(),
-        tx.now,
-      )
-    }
+fn days(count: Few) -> Policy { Policy { days: count, weeks: 0, months: 0 } }
+
+// The job has a slot each Monday at midnight.
+fn weekly(keep: Policy, grace: Duration = 1m) -> Definition {
+  grace_seconds = grace.seconds()
+  Definition { machine: "db1", cron: valid("0 0 * * mon"), grace_seconds, keep, is_paused: false }
+}
+
+fn State.define(edit self, name: Str, definition: Definition) {
+  if not @jobs.update(name, job => job.redefine(definition, hour(-1))) {
+    @jobs.insert(name, Job(definition, hour(-1)))
+  }
+}
+
+fn State.upload(edit self, name: Str, hours: [Int]) {
+  for n in hours {
+    _ = uploads.record_run(edit self, name, hour(n), 0, attachments.fake_file(), hour(n))
+  }
+}
+
+fn State.kept(self, name: Str) -> List<Moment> { @logs.all().under(name).keys().map(key => key.1) }
+
+// Jobs "a" and "ab" keep two days and one, and each has two logs on each of three days.
+fn at_nightfall(edit tx: Tx) -> State {
+  var state = State {}
+  for (name, keep) in [("a", days(2)), ("ab", days(1))] {
+    state.define(name, weekly(keep))
+    state.upload(name, [0, 12, 24, 36, 48, 60])
   }
 
   begin_night(edit state, edit tx)
+  state
+}
+
+test "a job is pruned in batches, by its own counts, and others are left alone" {
+  var tx = saved_state.fake_tx("", hour(240)), state = at_nightfall(edit tx)
   prune_some(edit state, edit tx, "a", 3)
   expect state.logs.count_under("a") == 3 and state.to_prune.get("a") == tx.now + 1ms
   prune_some(edit state, edit tx, "a", 3)
-  expect state.logs.all().under("a").keys() == [("a", start + 36h), ("a", start + 60h)]
+  expect state.kept("a") == [hour(36), hour(60)]
   expect state.logs.count_under("ab") == 6 and state.to_prune.all().keys() == ["ab"]
+}
+
+test "a log that arrives between two batches is judged with the rest" {
+  var tx = saved_state.fake_tx("", hour(240)), state = at_nightfall(edit tx)
+  prune_some(edit state, edit tx, "a", 2)
+  state.upload("a", [40, 50])  // The first is now its day's newest, and the second isn't.
+  prune_some(edit state, edit tx, "a", 4)
+  expect state.kept("a") == [hour(40), hour(60)] and not state.to_prune.has("a")
+}
+
+test "counts that are changed between two batches apply to the logs that are left" {
+  var tx = saved_state.fake_tx("", hour(240)), state = at_nightfall(edit tx)
+  prune_some(edit state, edit tx, "a", 2)
+  count = each(1, 3)
+  state.define("a", weekly(days(count)))
+  prune_some(edit state, edit tx, "a", 4)
+  expect state.kept("a") == [hour(12), hour(36), hour(60)].last_items(count)
+  expect not state.to_prune.has("a")
+}
+
+// Ten weeks, in steps of six hours.
+type Start = Int where 0 <= it <= 280
+type GraceDays = Int where 0 <= it <= 6
+type BatchSize = Int where 1 <= it <= 3
+type Step = upload(Start, GraceDays) | keep(Few, Few, Few) | night | batch(BatchSize)
+
+// Logs arrive in any order. Each comes under a grace period of its own, which decides whether it's
+// filed under the Monday before it.
+test "each batch removes only what a plain model would, whatever happens between them" (
+  steps: List<Step>,
+) {
+  var state = State {}, tx = saved_state.fake_tx("", hour(2000))
+  var keep = days(1), logs = List<ModelLog>(), uploaded = Set<Int>(), is_due = false
+  state.define("a", weekly(keep))
+
+  for step in steps + [:night] + List.filled(steps.size + 1, Step.batch(1)) {
+    match step {
+      :upload(start, grace_days) => {
+        (n, grace) = (start * 6, 24h * grace_days + 1m)
+        state.define("a", weekly(keep, grace))
+        state.upload("a", [n])
+        filed_at = hour(if 1h * (n % 168) < grace { n - n % 168 } else { n })
+        if not uploaded.has(n) { logs.push(ModelLog { started_at: hour(n), filed_at }) }
+        uploaded.add(n)
+      }
+      :keep(day_count, weeks, months) => {
+        keep = Policy { days: day_count, weeks, months }
+        state.define("a", weekly(keep))
+      }
+      :night => {
+        begin_night(edit state, edit tx)
+        is_due = true
+      }
+      :batch(limit) => if is_due {
+        wanted = kept_by_model(keep, logs)
+        prune_some(edit state, edit tx, "a", limit)
+        left = state.kept("a")
+        expect wanted.all(start => left.has(start))
+        expect left.size == max(logs.size - limit, wanted.size)
+        logs.retain(log => left.has(log.started_at))
+        is_due = left != wanted
+      }
+    }
+
+    expect state.kept("a") == logs.map(log => log.started_at).sorted()
+    expect state.to_prune.has("a") == is_due
+  }
+
+  expect not is_due
 }
 
 test "a full disk at midnight only delays pruning" with scenarios {

@@ -44,36 +44,28 @@ spec fn is_newest_in_period(filed_at: [Moment], log: Int, period: Period) -> Boo
   }
 }
 
-// How many periods the logs that are newer than this one are in.
-spec fn newer_periods(filed_at: [Moment], log: Int, period: Period) -> Int {
-  range_list(0, log).count(newer => is_newest_in_period(filed_at, newer, period))
+// How many later periods have a log.
+spec fn later_periods(filed_at: [Moment], log: Int, period: Period) -> Int {
+  if not 0 <= log < filed_at.size { return 0 }
+  range_list(0, filed_at.size).count(other => {
+    is_newest_in_period(filed_at, other, period)
+      and period.around(filed_at[other]) > period.around(filed_at[log])
+  })
 }
 
 spec fn is_retained(filed_at: [Moment], log: Int, period: Period, count: Int) -> Bool {
-  is_newest_in_period(filed_at, log, period) and newer_periods(filed_at, log, period) < count
+  is_newest_in_period(filed_at, log, period) and later_periods(filed_at, log, period) < count
 }
 
-// Marks the newest log of each of the latest `count` periods.
+// Marks the newest log of each of the latest `count` periods. Those go by the calendar, and not by
+// the logs' order, since a longer grace period can file a newer log under an earlier day.
 fn newest_of_each(filed_at: [Moment], period: Period, count: Count) -> List<Bool> {
   claim result.size == filed_at.size
   claim every log in 0..filed_at.size { result[log] == is_retained(filed_at, log, period, count) }
   claim result.count(is_marked => is_marked) <= count
 
-  var seen = Set<Date>(), marks = List<Bool>()
-  for log, moment in filed_at {
-    invariant marks.size == log
-    invariant seen.size == newer_periods(filed_at, log, period)
-    invariant every date: Date {
-      seen.has(date) == any newer in 0..log { period.around(filed_at[newer]) == date }
-    }
-
-    invariant every newer in 0..log { marks[newer] == is_retained(filed_at, newer, period, count) }
-    invariant marks.count(is_marked => is_marked) == min(seen.size, count)
-
-    date = period.around(moment)
-    marks.push(not seen.has(date) and seen.size < count)
-    seen.add(date)
-  }
-
+  periods = filed_at.map(moment => period.around(moment))
+  var waiting = Set.of(Set.of(periods).keys().sorted().last_items(count)), marks = List<Bool>()
+  for date in periods { marks.push(waiting.swap_remove(date)) }
   marks
 }

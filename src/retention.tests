@@ -37,27 +37,35 @@ test "logs that tie, or are filed out of order, still keep one for their day" {
   expect kept(2, 0, 0, ["03-08T23", "03-09T00", "03-08T22"]) == ["03-08T23", "03-09T00"]
 }
 
+test "the recent days are the calendar's latest, even if a newer log is filed under an earlier one" {
+  expect kept(1, 0, 0, ["03-08T00", "03-09T00"]) == ["03-08T00", "03-09T00"]
+  expect kept(2, 0, 0, ["03-10T00", "03-01T00", "03-09T00"]) == ["03-10T00", "03-09T00"]
+}
+
 test "a week can span two years, and a month of another year is another month" {
   times = [at("2027-01-01T00:00:00Z"), at("2026-12-31T00:00:00Z"), at("2026-01-05T00:00:00Z")]
   expect Policy { days: 0, weeks: 2, months: 0 }.keeps(times) == [true, false, true]
   expect Policy { days: 0, weeks: 0, months: 3 }.keeps(times) == [true, true, true]
 }
 
-// The spec's rule, said plainly, for times in any order.
-pub fn kept_by_model(policy: Policy, times: [Moment]) -> List<Moment> {
-  var chosen = times.max().map(newest => List.filled(1, newest)) else []
+pub data ModelLog { started_at: Moment, filed_at: Moment }
+
+// The spec's rule, said plainly, for logs in any order. Returns the starts of those that are kept,
+// oldest first.
+pub fn kept_by_model(policy: Policy, logs: [ModelLog]) -> List<Moment> {
+  var chosen = List<Moment>()
+  if logs.map(log => log.started_at).max() is some(newest) { chosen.push(newest) }
   for (pattern, count) in [("%F", policy.days), ("%G-%V", policy.weeks), ("%Y-%m", policy.months)] {
-    names = Set.of(times.map(moment => zone.format(pattern, moment))).keys().sorted()
-    for name in names.last_items(count) {
-      in_period = times.filter(moment => zone.format(pattern, moment) == name)
-      chosen.push_unique(in_period.max() else panic("the period has a log"))
+    periods = logs.group_by(log => zone.format(pattern, log.filed_at))
+    for name in periods.keys().sorted().last_items(count) {
+      chosen.push_unique(periods[name].map(log => log.started_at).max() else panic("it has a log"))
     }
   }
 
-  chosen.sorted().reversed()
+  chosen.sorted()
 }
 
-type Few = Int where 0 <= it <= 5
+pub type Few = Int where 0 <= it <= 5
 type Hours = Int where 1 <= it <= 600
 
 test "pruning after every run keeps what the model picks from all of the runs" (
@@ -65,15 +73,15 @@ test "pruning after every run keeps what the model picks from all of the runs" (
   gaps: List<Hours>,
 ) {
   policy = Policy { days: counts.0, weeks: counts.1, months: counts.2 }
-  var now = at("2026-11-20T00:00:00Z"), all = List<Moment>(), logs = List<Moment>()
+  var now = at("2026-11-20T00:00:00Z"), all = List<ModelLog>(), logs = List<Moment>()
   for gap in gaps {
     now += 1h * gap
-    all.push(now)
+    all.push(ModelLog { started_at: now, filed_at: now })
     logs.insert(0, now)
     for i, is_kept in reverse policy.keeps(logs) {
       if not is_kept { _ = logs.remove(i) }
     }
   }
 
-  expect logs == kept_by_model(policy, all)
+  expect logs.reversed() == kept_by_model(policy, all)
 }
