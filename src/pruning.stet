@@ -3,7 +3,8 @@
 import server/http
 import server/jobs
 import server/saved_state { Tx }
-import ./state { database, State }
+import ./retention { FiledLog }
+import ./state { database, RunKey, State }
 
 // Freeing a file edits about five rows, and a change should edit fewer than 10,000.
 const removals_per_change = 1000
@@ -39,16 +40,29 @@ fn prune_some(edit state: State, edit tx: Tx, name: Str, limit: Size) {
 
 // Returns the starts of the runs whose logs the job doesn't keep.
 fn unwanted_logs(state: State, name: Str) -> List<Moment> {
-  var starts = List<Moment>(), filed_at = List<Moment>()
-  for row in state.logs.all().under(name).reversed() {
-    starts.push(row.key().1)
-    filed_at.push(row.value().filed_at)
-  }
-
+  logs = newest_first(state, name)
   var unwanted = List<Moment>()
-  for log, is_kept in state.job(name).definition.keep.keeps(filed_at) {
-    if not is_kept { unwanted.push(starts[log]) }
+  for i, is_kept in state.job(name).definition.keep.keeps(logs) {
+    if not is_kept { unwanted.push(logs[i].started_at) }
   }
 
   unwanted
+}
+
+fn newest_first(state: State, name: Str) -> List<FiledLog> {
+  claim retention.is_newest_first(result)
+
+  var logs = List<FiledLog>()
+  for row in state.logs.all().under(name).reversed() {
+    invariant retention.is_newest_first(logs)
+    invariant every key: RunKey {
+      if _rest.rows_left().get(key) is not none {
+        key.0 == name and every log in logs { key.1 < log.started_at }
+      }
+    }
+
+    logs.push(FiledLog { started_at: row.key().1, filed_at: row.value().filed_at })
+  }
+
+  logs
 }

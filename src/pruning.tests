@@ -5,7 +5,7 @@ import server/scenarios {
 }
 import ./cron { at, valid }
 import ./job { Definition, Job }
-import ./retention { Few, ModelLog, Policy, kept_by_model }
+import ./retention { Few, FiledLog, Policy, kept_by_model }
 import ./scenes { job_json, run_path, send_log, skip_to, times_in, with_job }
 import ./uploads
 
@@ -146,7 +146,7 @@ test "each batch removes only what a plain model would, whatever happens between
   steps: List<Step>,
 ) {
   var state = State {}, tx = saved_state.fake_tx("", hour(2000))
-  var keep = days(1), logs = List<ModelLog>(), uploaded = Set<Int>(), is_due = false
+  var keep = days(1), logs = List<FiledLog>(), uploaded = Set<Int>(), is_due = false
   state.define("a", weekly(keep))
 
   for step in steps + [:night] + List.filled(steps.size + 1, Step.batch(1)) {
@@ -156,7 +156,7 @@ test "each batch removes only what a plain model would, whatever happens between
         state.define("a", weekly(keep, grace))
         state.upload("a", [n])
         filed_at = hour(if 1h * (n % 168) < grace { n - n % 168 } else { n })
-        if not uploaded.has(n) { logs.push(ModelLog { started_at: hour(n), filed_at }) }
+        if not uploaded.has(n) { logs.push(FiledLog { started_at: hour(n), filed_at }) }
         uploaded.add(n)
       }
       :keep(day_count, weeks, months) => {

@@ -1,9 +1,18 @@
 import zone
 import ./cron { at }
 
+// Logs that are filed under these times, of which the first started last.
+fn filed_under(times: [Moment]) -> List<FiledLog> {
+  List.filled_by(times.size, i => FiledLog {
+    started_at: at("2028-01-01T00:00:00Z") - 1s * i,
+    filed_at: times[i],
+  })
+}
+
 // Returns those of `times`, such as "03-01T10" in 2027, that are kept.
 fn kept(days: Count, weeks: Count, months: Count, times: [Str]) -> List<Text> {
-  marks = Policy { days, weeks, months }.keeps(times.map(hour => at("2027-{hour}:00:00Z")))
+  logs = filed_under(times.map(hour => at("2027-{hour}:00:00Z")))
+  marks = Policy { days, weeks, months }.keeps(logs)
   var found = List<Text>()
   for i, hour in times {
     if marks[i] { found.push(hour) }
@@ -44,15 +53,13 @@ test "the recent days are the calendar's latest, even if a newer log is filed un
 
 test "a week can span two years, and a month of another year is another month" {
   times = [at("2027-01-01T00:00:00Z"), at("2026-12-31T00:00:00Z"), at("2026-01-05T00:00:00Z")]
-  expect Policy { days: 0, weeks: 2, months: 0 }.keeps(times) == [true, false, true]
-  expect Policy { days: 0, weeks: 0, months: 3 }.keeps(times) == [true, true, true]
+  expect Policy { days: 0, weeks: 2, months: 0 }.keeps(filed_under(times)) == [true, false, true]
+  expect Policy { days: 0, weeks: 0, months: 3 }.keeps(filed_under(times)) == [true, true, true]
 }
-
-pub data ModelLog { started_at: Moment, filed_at: Moment }
 
 // The spec's rule, said plainly, for logs in any order. Returns the starts of those that are kept,
 // oldest first.
-pub fn kept_by_model(policy: Policy, logs: [ModelLog]) -> List<Moment> {
+pub fn kept_by_model(policy: Policy, logs: [FiledLog]) -> List<Moment> {
   var chosen = List<Moment>()
   if logs.map(log => log.started_at).max() is some(newest) { chosen.push(newest) }
   for (pattern, count) in [("%F", policy.days), ("%G-%V", policy.weeks), ("%Y-%m", policy.months)] {
@@ -73,15 +80,16 @@ test "pruning after every run keeps what the model picks from all of the runs" (
   gaps: List<Hours>,
 ) {
   policy = Policy { days: counts.0, weeks: counts.1, months: counts.2 }
-  var now = at("2026-11-20T00:00:00Z"), all = List<ModelLog>(), logs = List<Moment>()
+  var now = at("2026-11-20T00:00:00Z"), all = List<FiledLog>(), logs = List<FiledLog>()
   for gap in gaps {
     now += 1h * gap
-    all.push(ModelLog { started_at: now, filed_at: now })
-    logs.insert(0, now)
+    log = FiledLog { started_at: now, filed_at: now }
+    all.push(log)
+    logs.insert(0, log)
     for i, is_kept in reverse policy.keeps(logs) {
       if not is_kept { _ = logs.remove(i) }
     }
   }
 
-  expect logs.reversed() == kept_by_model(policy, all)
+  expect logs.map(log => log.started_at).reversed() == kept_by_model(policy, all)
 }
