@@ -5,6 +5,7 @@ import server/attachments
 import server/saved_state { Tx }
 import server/store
 import ./job { Job }
+import ./retention { FiledLog }
 
 // A job's name, and when the run started.
 pub type RunKey = (Text, Moment)
@@ -68,6 +69,33 @@ pub const database = saved_state.Database<State>.new()
 
 // Fails with 404 if there's no such job.
 pub fn State.job(self, name: Str) -> Job { error.found(@jobs.get(name)) }
+
+// Whether this log is stored, and the retention rule keeps it under its job's counts.
+pub spec fn State.should_keep(self, key: RunKey) -> Bool {
+  @jobs.row(key.0) is some(job)
+    and @logs.row(key) is some(log)
+    and job.definition.keep.should_keep(@logs_of(key.0), FiledLog {
+      started_at: key.1,
+      filed_at: log.filed_at,
+    })
+}
+
+pub spec fn State.logs_of(self, name: Str) -> [FiledLog] {
+  opaque
+
+  claim every log in result { @has_log(name, log) }
+  claim every log: FiledLog {
+    if @has_log(name, log) { result.has(log) }
+  }
+
+  @logs.entries()
+    .filter(((key, _)) => key.0 == name)
+    .map(((key, log)) => FiledLog { started_at: key.1, filed_at: log.filed_at })
+}
+
+pub spec fn State.has_log(self, name: Str, log: FiledLog) -> Bool {
+  @logs.row((name, log.started_at)) is some(row) and row.filed_at == log.filed_at
+}
 
 pub State is saved_state.Stored {
   keeps_members = true
