@@ -149,6 +149,20 @@ pub State is saved_state.Stored {
       tx.keeps_rule("a slot is missing only after its grace period", missing_after_grace)
     proved require kept_missing_after_grace
 
+    runs_have_logs =
+      runs.all_changes(before.runs, (key, old_run, _) => old_run is not none or logs.has(key))
+    kept_runs_have_logs = tx.keeps_rule("a new run's log is kept", runs_have_logs)
+    proved require kept_runs_have_logs
+
+    logs_are_filed = logs.all_changes(before.logs, (key, old_log, log) => {
+      filed_at = log?.filed_at else return true
+      old_log is none and runs.get(key) is some(run) and filed_at == (run.slot else key.1)
+    })
+
+    kept_logs_are_filed =
+      tx.keeps_rule("a log is filed under its run's slot, and never changed", logs_are_filed)
+    proved require kept_logs_are_filed
+
     newest_log_stays = logs.all_changes(before.logs, (key, _, log) => {
       log is not none or logs.all().under(key.0).after(key).limit(1).count() > 0
     })

@@ -31,11 +31,10 @@ fn add_run(edit state: State, name: Str, started_at: Moment, slot: Moment?) {
   }
 
   state.runs.put((name, started_at), run)
-  state.logs.put((name, started_at), KeptLog {
-    file: attachments.fake_file(),
-    filed_at: started_at,
-  })
+  state.logs.put((name, started_at), log_filed_at(slot else started_at))
 }
+
+fn log_filed_at(filed_at: Moment) -> KeptLog { KeptLog { file: attachments.fake_file(), filed_at } }
 
 // Returns the rule that this edit breaks at 04:10. Job "a" has filled 01:00 and 02:00 and missed
 // 03:00, and job "b" has one log.
@@ -85,6 +84,30 @@ test "only a real slot is missing, and only after its grace period" {
   expect broken_rule(state => state.slots.put(("a", hour(4)), :missing)) == "none"
   time = each(hour(5), hour(3) + 1m)
   expect broken_rule(state => state.slots.put(("a", time), :missing)).contains("grace period")
+}
+
+test "a new run's log is kept, and is filed under its slot, or its start if it has none" {
+  start = hour(2) + 5m
+  expect broken_rule(state => add_run(edit state, "a", start, none)) == "none"
+  expect broken_rule(state => add_run(edit state, "a", start, hour(2))) == "none"
+  expect broken_rule(state => {
+    add_run(edit state, "a", start, none)
+    state.logs.remove(("a", start))
+  }).contains("new run's log")
+
+  (slot, filed_at) = each<(Moment?, Moment)>((hour(2), start), (none, hour(2)))
+  expect broken_rule(state => {
+    add_run(edit state, "a", start, slot)
+    state.logs.put(("a", start), log_filed_at(filed_at))
+  }).contains("filed under")
+}
+
+test "a log has a run, and is never changed" {
+  expect broken_rule(state => state.logs.put(("a", hour(4)), log_filed_at(hour(4))))
+    .contains("filed under")
+  expect broken_rule(
+    state => _ = state.logs.update(("a", hour(1)), log => log.file = attachments.fake_file("other"))
+  ).contains("filed under")
 }
 
 test "a job's newest log is never deleted" {

@@ -7,7 +7,7 @@ import server/rules
 import server/verbs { Verbs }
 import ./job { Name }
 import ./runs
-import ./state { database, KeptLog, Run, State }
+import ./state { database, KeptLog, Run, RunKey, State }
 
 const max_log_bytes = 256 << 20
 
@@ -76,10 +76,39 @@ pub fn record_run(
   file: attachments.File,
   now: Moment,
 ) -> Bool {
+  spec key = (name, started_at)
+
+  // Every new run of a job is accepted, and so is a repeat. Neither a repeat nor a refusal changes
+  // anything.
+  claim if (old state).runs.row(key) is some(earlier) {
+    succeeds == (earlier.log_sha256 == file.sha256 and earlier.exit_code == exit_code)
+      and (fails or not result)
+  } else {
+    succeeds == ((old state).jobs.row(name) is not none) and (fails or result)
+  }
+
+  claim if fails or not result { identical(state, old state) }
+
+  // The run is stored as it was sent, and its log is kept.
   claim if succeeds and result {
     state.jobs.row(name) is some(job)
-      and state.runs.row((name, started_at)) is some(run)
-      and run.slot == job.schedule.slot_for(started_at, job.grace())
+      and state.runs.row(key) is some(run)
+      and run == Run {
+        machine: job.definition.machine,
+        exit_code,
+        received_at: now,
+        slot: job.schedule.slot_for(started_at, job.grace()),
+        log_bytes: file.blob.size,
+        log_sha256: file.sha256,
+      }
+      and state.logs.row(key) is some(log)
+      and identical(log.file, file)
+      and log.filed_at == (run.slot else started_at)
+  }
+
+  claim identical(state.jobs, (old state).jobs)
+  claim every other: RunKey {
+    other == key or identical(state.logs.row(other), (old state).logs.row(other))
   }
 
   if state.runs.get((name, started_at)) is some(earlier) {
