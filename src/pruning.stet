@@ -43,6 +43,13 @@ fn prune_some(edit state: State, edit tx: Tx, name: Str, limit: Size) {
       or (key.0 == name and state.logs.row(key) is none and not (old state).should_keep(key))
   }
 
+  // Whatever the rule says, a log only goes if the job still has a newer one.
+  claim every start: Moment {
+    if (old state).logs.row((name, start)) is not none {
+      any newer: Moment { newer >= start and state.logs.row((name, newer)) is not none }
+    }
+  }
+
   // The next batch will pick the same logs to keep.
   claim every start: Moment {
     state.should_keep((name, start)) == (old state).should_keep((name, start))
@@ -85,6 +92,7 @@ fn prune_some(edit state: State, edit tx: Tx, name: Str, limit: Size) {
   }
 
   proof same_logs_are_kept(old state, state, name)
+  proof retention.has_newest((old state).logs_of(name))
 }
 
 proof fn same_logs_are_kept(before: State, after: State, name: Str) {

@@ -70,6 +70,12 @@ pub const database = saved_state.Database<State>.new()
 // Fails with 404 if there's no such job.
 pub fn State.job(self, name: Str) -> Job { error.found(@jobs.get(name)) }
 
+fn State.has_newer_log(self, key: RunKey) -> Bool {
+  claim result == any newer: Moment { newer > key.1 and @logs.row((key.0, newer)) is not none }
+
+  @logs.all().under(key.0).after(key).limit(1).keys().first() is not none
+}
+
 // Whether this log is stored, and the retention rule keeps it under its job's counts.
 pub spec fn State.should_keep(self, key: RunKey) -> Bool {
   @jobs.row(key.0) is some(job)
@@ -164,10 +170,11 @@ pub State is saved_state.Stored {
     proved require kept_logs_are_filed
 
     newest_log_stays = logs.all_changes(before.logs, (key, _, log) => {
-      log is not none or logs.all().under(key.0).after(key).limit(1).count() > 0
+      log is not none or after.has_newer_log(key)
     })
 
-    tx.guard_rule("a job's newest log is never deleted", newest_log_stays)
+    kept_newest_log_stays = tx.keeps_rule("a job's newest log is never deleted", newest_log_stays)
+    proved require kept_newest_log_stays
 
     // Each night's pruning begins with one change that has a row for every job.
     tx.guard_rule(
@@ -175,5 +182,12 @@ pub State is saved_state.Stored {
       jobs.size() <= 10_000,
       message: "There are too many jobs.",
     )
+
+    // These would read too many rows to check as the server runs, so they're only proved.
+    if not tx.skips_proof {
+      proved require every key: RunKey {
+        if before.should_keep(key) { logs.row(key) is not none }
+      }
+    }
   }
 }
