@@ -28,9 +28,25 @@ pub fn check_slots(edit state: State, edit tx: Tx, name: Str) {
     }
   }
 
+  // If any unchecked slot's grace period is over, the check moves on, so a backlog always shrinks.
+  claim every moment: Moment {
+    if (old state).jobs.row(name) is some(before)
+        and before.schedule.has_slot(moment)
+        and moment > before.checked_through
+        and moment + before.grace() <= tx.now {
+      state.jobs.row(name) is some(after) and after.checked_through > before.checked_through
+    }
+  }
+
   var job = state.jobs.get(name) else panic("a job that's due is there")
   spec first = job
-  for _ in 0..slots_per_change {
+  for checked in 0..slots_per_change {
+    invariant if checked == 0 {
+      job.checked_through == first.checked_through
+    } else {
+      job.checked_through > first.checked_through
+    }
+
     invariant identical(job.schedule, first.schedule)
       and identical(job.definition, first.definition)
     invariant every key: SlotKey {

@@ -103,6 +103,23 @@ pub spec fn State.has_log(self, name: Str, log: FiledLog) -> Bool {
   @logs.row((name, log.started_at)) is some(row) and row.filed_at == log.filed_at
 }
 
+spec fn State.has_slot(self, key: SlotKey) -> Bool {
+  @jobs.row(key.0) is some(job) and job.schedule.has_slot(key.1)
+}
+
+// Each slot that's marked as checked is recorded as filled or missing.
+spec fn State.records_checked_slots(self) -> Bool {
+  every key: SlotKey {
+    if @jobs.row(key.0) is some(job)
+        and job.schedule.has_slot(key.1)
+        and key.1 <= job.checked_through {
+      @slots.row(key) is not none
+    }
+  }
+}
+
+pub proof fn new_state_records_checked_slots() { claim State {}.records_checked_slots() }
+
 pub State is saved_state.Stored {
   keeps_members = true
   keeps_files = true
@@ -188,6 +205,13 @@ pub State is saved_state.Stored {
       proved require every key: RunKey {
         if before.should_keep(key) { logs.row(key) is not none }
       }
+
+      // With these two, a slot that has come is either recorded or still waiting to be checked.
+      proved require every key: SlotKey {
+        if key.1 <= tx.now { after.has_slot(key) == before.has_slot(key) }
+      }
+
+      proved require if before.records_checked_slots() { after.records_checked_slots() }
     }
   }
 }
