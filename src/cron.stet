@@ -10,6 +10,35 @@ data Values { bits: u64 }
 
 fn Values.has(self, value: Int) -> Bool { 0 <= value < 64 and ((@bits >> value) & 1) == 1 }
 
+fn Values.set(edit self, value: Int, is_allowed: Bool) {
+  require 0 <= value < 64
+  claim every other in 0..64 {
+    @has(other) == if other == value { is_allowed } else { (old self).has(other) }
+  }
+
+  bit = u64(1) << value
+  @bits = if is_allowed { @bits | bit } else { @bits & ~bit }
+}
+
+fn Values.add_range(edit self, first: Int, last: Int, step: Int) {
+  require 0 <= first <= last < 64 and step > 0
+  claim every value in 0..64 {
+    @has(value) == ((old self).has(value) or is_in_range(first, last, step, value))
+  }
+
+  for value in first..last + 1 {
+    invariant every other in 0..64 {
+      @has(other) == ((old self).has(other) or is_in_range(first, value - 1, step, other))
+    }
+
+    if (value - first) % step == 0 { @set(value, true) }
+  }
+}
+
+spec fn is_in_range(first: Int, last: Int, step: Int, value: Int) -> Bool {
+  first <= value <= last and step > 0 and (value - first) % step == 0
+}
+
 pub type Cron {
   pub readonly text: Text,
   // Neither day field begins with *. Most cron daemons then run the job when either one matches.
@@ -43,10 +72,40 @@ table expand_shorthand(text: Str) -> Str? {
   else                     => none
 }
 
+// What five fields mean. The claims on slots are all in terms of `Cron.matches`, so this is written
+// without that or its helpers.
+spec fn allow(fields: [Str], moment: Moment) -> Bool {
+  [minutes, hours, days, months, weekdays] = fields else return false
+  seconds = moment.micros().floor_div(1_000_000)
+  day = seconds.floor_div(86_400)
+  date = time.date_of_epoch_day(day)
+  weekday = (day + 4).floor_mod(7)  // 0 is Sunday, and 1970 began on a Thursday.
+
+  moment.micros().floor_mod(60_000_000) == 0
+    and time.epoch_day(date) == day  // It's in the years 0 to 9999.
+    and lists(:minute, minutes, seconds.floor_mod(3600) / 60)
+    and lists(:hour, hours, seconds.floor_mod(86_400) / 3600)
+    and lists(:day, days, date.day)
+    and lists(:month, months, date.month)
+    and (lists(:weekday, weekdays, weekday) or (weekday == 0 and lists(:weekday, weekdays, 7)))
+}
+
+// Whether one of the items in a field's text has this value.
+spec fn lists(field: Field, text: Str, value: Int) -> Bool {
+  any item in text.split(',') { item_has(field, item, value) }
+}
+
+spec fn item_has(field: Field, item: Str, value: Int) -> Bool {
+  parse_item(field, item) is some((first, last, step)) and is_in_range(first, last, step, value)
+}
+
 // Reads five fields, or a shorthand such as @daily.
 pub fn parse(text: Str) -> Cron {
-  fields = (expand_shorthand(text.trim()) else text).words().list()
-  [minute, hour, day, month, weekday] = fields else fail Invalid.not_five_fields
+  claim if succeeds {
+    every moment: Moment { result.matches(moment) == allow(split_fields(text), moment) }
+  }
+
+  [minute, hour, day, month, weekday] = split_fields(text) else fail Invalid.not_five_fields
   cron = Cron {
     text: text.trim(),
     restricts_both_days: not day.starts_with("*") and not weekday.starts_with("*"),
@@ -61,22 +120,44 @@ pub fn parse(text: Str) -> Cron {
   cron
 }
 
+fn split_fields(text: Str) -> List<Str> { (expand_shorthand(text.trim()) else text).words().list() }
+
 // Reads a list such as "1,10-20/2".
 fn parse_field(field: Field, text: Str) -> Values {
-  var bits: u64 = 0
-  for item in text.split(',') {
-    (first, last, step) = parse_item(field, item) else fail Invalid.bad_field(field)
-    for value in first..=last by step {
-      bit = if field is :weekday and value == 0 { 7 } else { value }  // Both are Sunday.
-      bits |= u64(1) << bit
+  claim if succeeds {
+    every value in 0..64 {
+      result.has(value)
+        == if field is :weekday and (value == 0 or value == 7) {
+          value == 7 and (lists(field, text, 0) or lists(field, text, 7))
+        } else {
+          lists(field, text, value)
+        }
     }
   }
 
-  Values { bits }
+  var values = Values { bits: 0 }
+  items = text.split(',').list()
+  for done, item in items {
+    invariant every value in 0..64 {
+      values.has(value) == any i in 0..done { item_has(field, items[i], value) }
+    }
+
+    (first, last, step) = parse_item(field, item) else fail Invalid.bad_field(field)
+    values.add_range(first, last, step)
+  }
+
+  if field is :weekday and values.has(0) {  // 0 and 7 are both Sunday.
+    values.set(0, false)
+    values.set(7, true)
+  }
+
+  values
 }
 
 // Returns the first value, the last value and the step of one item in a list.
 fn parse_item(field: Field, item: Str) -> (Int, Int, Int)? {
+  claim if result is some((first, last, step)) { 0 <= first <= last < 64 and step > 0 }
+
   (range, step_text) = item.cut('/')
   step = if step_text is some(digits) { try parse_number(digits) } else { 1 }
   if step == 0 { return none }
