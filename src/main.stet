@@ -21,7 +21,16 @@ import ./runs
 import ./state { database }
 import ./uploads
 
+claim never uses uploads.record_run except [uploads.upload]
+
 fn add_routes(edit router: http.Router<Text>) {
+  // A stranger can only log in, or ask whether the service is up.
+  claim before http.Router.adds(_, route, _) {
+    route.entry is :credential | :staff
+      or route.text == "POST /login"
+      or route.text == "GET /healthz"
+  }
+
   people.add_routes(edit router)
   machines.add_routes(edit router)
   jobs.add_routes(edit router)

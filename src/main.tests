@@ -4,6 +4,7 @@ import tasks
 import server/access_test { Customer }
 import server/request_search
 import server/scenarios { anonymous, becomes_true, move_clock, wait }
+import server/two_worlds
 import ./scenes {
   add_key, add_person, job_json, log_in, run_path, send_log, skip_to, times_in, with_job, with_key,
   with_server,
@@ -14,6 +15,9 @@ fn set_up(name: Str, lists_machine: Bool) -> Customer {
   admin = log_in("admin")
   _ = add_person(admin, name)
   spare_id = add_person(admin, "spare-{name}").text_at("id")
+  former_id = add_person(admin, "former-{name}").text_at("id")
+  former = log_in("former-{name}")
+  _ = admin.delete("/people/{former_id}")
   person = log_in(name)
   _ = person.put("/jobs/{name}", job_json("* * * * *", name))
 
@@ -29,6 +33,7 @@ fn set_up(name: Str, lists_machine: Bool) -> Customer {
     people: if lists_machine { [person, machine] } else { [person] },
     staff: [admin],
     staff_only: ["/people/*", "/machines/*"],
+    refused: [(former, "/* except /login /healthz")],
     leavers: [(log_in("spare-{name}"), admin.new_request("DELETE", "/people/{spare_id}", ""))],
   }
 }
@@ -60,6 +65,23 @@ test "a machine or a stranger can read nothing" with scenarios {
     ] {
       expect admin.get(path).status() == 200
       expect db1.get(path).status() == 401 and anonymous().get(path).status() == 401
+    }
+  })
+}
+
+test "another machine or a stranger can't tell that a job or its run exists" with scenarios {
+  two_worlds.run(with_server, worlds => {
+    admin = log_in("admin")
+    (db1, db2) = (with_key("db1", add_key(admin, "db1")), with_key("db2", add_key(admin, "db2")))
+    _ = worlds.secretly(owner: admin, outsiders: [db2, anonymous()], () => {
+      _ = admin.put("/jobs/backup", job_json("@hourly"))
+      send_log(db1, "03-01T09:00:00")
+    })
+
+    // For the job's own machine, these would be a repeat, a conflict, a new run and a bad start.
+    _ = send_log(db2, "03-01T09:00:00")
+    for start in ["03-01T09:00:00", "03-01T08:00:00", "03-02T09:00:00"] {
+      _ = send_log(db2, start, "other")
     }
   })
 }

@@ -39,6 +39,14 @@ fn upload(
   started_at: Moment,
   outcome: Outcome,
 ) {
+  // A run is only recorded once it has passed the check, for the machine whose key the caller has.
+  claim before record_run(_, job, start, _, _, _) {
+    any api_keys.team_of(_, signed_in) returned machine {
+      identical(signed_in, caller)
+        and check_upload(name: job, machine: machine, started_at: start) returned _
+    }
+  }
+
   attachments.receive(
     request,
     rules.caller(caller),
@@ -60,6 +68,12 @@ fn upload(
 
 // Another machine's job gets 404, as if it didn't exist.
 fn check_upload(state: State, name: Str, machine: Text?, started_at: Moment, now: Moment) {
+  claim if state.jobs.row(name) is some(job) and machine == some(job.definition.machine) {
+    succeeds == (0 <= started_at.micros() <= now.micros() + 300_000_000)
+  } else {
+    fails refusal and identical(refusal, error.not_found())
+  }
+
   if machine != some(state.job(name).definition.machine) { fail error.not_found() }
   if started_at < Moment.epoch() { fail error.bad_request("the run starts before 1970") }
   if started_at > now + max_clock_lead {

@@ -1,5 +1,5 @@
 import tasks
-import server/scenarios { anonymous, move_clock, power_loss, start }
+import server/scenarios { anonymous, move_clock, power_loss, start, wait }
 import ./scenes { add_key, job_json, run_path, send_log, with_job, with_key }
 
 test "a run is matched to its slot, and outlasts a power loss" with scenarios {
@@ -84,5 +84,27 @@ test "only a working key of the job's own machine can upload" with scenarios {
 
     _ = admin.delete("/machines/db2/keys/{key.text_at("id")}")
     expect send_log(db2, "03-01T09:00:01").status() == 401
+  })
+}
+
+test "a log is refused if its job moves or its key is revoked while it's being sent"
+    with scenarios {
+  with_job("@hourly", (admin, _) => {
+    key = add_key(admin, "db1")
+    is_revoked = each(false, true)
+    (upload, _) = tasks.all(
+      () => send_log(with_key("slow", key).with_slow_body(4s), "03-01T09:00:00", "a slow log"),
+      () => {
+        wait(2s)
+        if is_revoked {
+          admin.delete("/machines/db1/keys/{key.text_at("id")}")
+        } else {
+          admin.put("/jobs/backup", job_json("@hourly", "db2"))
+        }
+      },
+    )
+
+    expect upload.status() == if is_revoked { 401 } else { 404 }
+    expect admin.get("/jobs/backup/runs").int_at("runs.size") == 0
   })
 }
