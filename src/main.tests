@@ -1,13 +1,10 @@
-// Tests of the whole server: who may call each route, what generated requests can break, and what
-// survives a fault.
-import tasks
+// Tests of the whole server: who may call each route, and what generated requests can break.
 import server/access_test { Customer }
 import server/request_search
-import server/scenarios { anonymous, becomes_true, move_clock, wait }
+import server/scenarios { anonymous }
 import server/two_worlds
 import ./scenes {
-  add_key, add_person, job_json, log_in, run_path, send_log, skip_to, times_in, with_job, with_key,
-  with_server,
+  add_key, add_person, job_json, log_in, run_path, send_log, with_job, with_key, with_server,
 }
 
 // The team shares everything, so a "customer" here is one person with a job and its machine.
@@ -90,42 +87,4 @@ test "another machine or a stranger can't tell that a job or its run exists" wit
 test "no sequence of requests breaks a rule" (seed: request_search.Seed) with scenarios {
   set_time_limit(5m)
   request_search.run(with_server, seed, name => set_up(name, lists_machine: true))
-}
-
-test "whatever fails, an accepted log is kept and a retry doesn't save it twice" with scenarios {
-  with_job("@hourly", (admin, db1) => {
-    skip_to("03-01T11:01:00")
-    starts = ["03-01T10:00:00", "03-01T11:00:00"]
-    replies = simulate(() => tasks.map(starts, start => send_log(db1, start, start)))
-
-    for i, start in starts {
-      retry = send_log(db1, start, start)
-      if replies[i].end is :status(201) { expect retry.status() == 200 }
-      expect admin.get("{run_path(start)}/log").body == start
-    }
-
-    expect admin.get("/jobs/backup/runs").int_at("runs.size") == 2
-    expect admin.get("/missing").int_at("missing.size") == 0
-  })
-}
-
-test "whatever fails at midnight, the right logs are kept and the right slot is missing"
-    with scenarios {
-  with_job("50 22,23 * * *", (admin, db1) => {
-    skip_to("03-01T23:59:50")
-    for start in ["02-28T08:00:00", "03-01T08:00:00", "03-01T22:50:00"] {
-      _ = send_log(db1, start, start)
-    }
-
-    // The 23:50 slot's grace period ends at midnight too.
-    simulate(() => wait(8s))
-
-    expect becomes_true(2m, () => {
-      times_in(admin.get("/jobs/backup/logs"), "runs", "started_at")
-          == ["03-01T22:50", "02-28T08:00"]
-        and times_in(admin.get("/missing"), "missing", "slot") == ["03-01T23:50"]
-    })
-
-    expect admin.get("{run_path("03-01T22:50:00")}/log").body == "03-01T22:50:00"
-  })
 }

@@ -134,12 +134,12 @@ test "a job that's defined again after the clock was set back has its slots chec
 test "a log that arrives just as its grace period ends leaves nothing missing" with scenarios {
   with_job("@hourly", (admin, db1) => {
     skip_to("03-01T10:09:54")
-    simulate(only: [], () => {
-      wait(Duration.from_ms(900 + Sim.below(200)))
-      _ = tasks.map_index(2, i => send_log(db1, "03-01T10:00:0{i}"))
-      wait(3s)
-    })
 
+    // The period ends in a second, and an upload takes about 25 ms.
+    wait(1ms * each(900, 965, 975, 985, 1000, 1100))
+    _ = simulate(only: [], () => tasks.map_index(2, i => send_log(db1, "03-01T10:00:0{i}")))
+
+    wait(3s)
     expect missing_at(admin).is_empty()
   })
 }

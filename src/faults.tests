@@ -1,0 +1,76 @@
+// What survives a crash, a power failure or a failing disk.
+//
+// One simulation only gets so many steps, which don't reach all of a scene's faults. So each scene
+// is played by several tests, whose kinds of fault add up to all that there are.
+import sim { FaultKind }
+import tasks
+import server/scenarios { becomes_true, count_files_containing, power_loss, wait }
+import ./scenes { run_path, send_log, skip_to, times_in, with_job }
+
+const crashes: List<FaultKind> = [:crash, :power_loss, :torn_power_loss]
+const full_disk: List<FaultKind> = [:disk_full]
+const two_starts: List<Text> = ["03-01T10:00:00", "03-01T11:00:00"]
+
+// An accepted log is kept, and a retry doesn't save it twice.
+fn upload(starts: [Text], only: [FaultKind] = FaultKind.all, except: [FaultKind] = []) {
+  with_job("@hourly", (admin, db1) => {
+    skip_to(starts[starts.size - 1])
+    replies = simulate(only, except, () => tasks.map(starts, start => send_log(db1, start, start)))
+
+    for i, start in starts {
+      retry = send_log(db1, start, start)
+      if replies[i].end is :status(201) { expect retry.status() == 200 }
+    }
+
+    power_loss()  // A sync that failed mustn't have left anything that only seems saved.
+    scenarios.start([])
+    for start in starts { expect admin.get("{run_path(start)}/log").body == start }
+    expect admin.get("/jobs/backup/runs").int_at("runs.size") == starts.size
+    expect admin.get("/missing").int_at("missing.size") == 0
+  })
+}
+
+test "an upload outlasts crashes mixed with other faults" with scenarios {
+  upload(two_starts[..1], except: full_disk)
+}
+
+test "two uploads outlast crashes" with scenarios { upload(two_starts, only: crashes) }
+test "two uploads outlast a full disk" with scenarios { upload(two_starts, only: full_disk) }
+
+test "two uploads outlast every other fault" with scenarios {
+  upload(two_starts, except: crashes + full_disk)
+}
+
+// The right logs are kept, the other's file is freed, and the right slot is missing.
+fn pass_midnight(only: [FaultKind] = FaultKind.all, except: [FaultKind] = []) {
+  with_job("50 22,23 * * *", (admin, db1) => {
+    skip_to("03-01T23:59:50")
+    for start in ["02-28T08:00:00", "03-01T08:00:00", "03-01T22:50:00"] {
+      _ = send_log(db1, start, "log of {start}")
+    }
+
+    // The 23:50 slot's grace period ends at midnight too.
+    simulate(only, except, () => wait(8s))
+
+    expect becomes_true(2m, () => {
+      times_in(admin.get("/jobs/backup/logs"), "runs", "started_at")
+          == ["03-01T22:50", "02-28T08:00"]
+        and times_in(admin.get("/missing"), "missing", "slot") == ["03-01T23:50"]
+    })
+
+    expect admin.get("{run_path("03-01T22:50:00")}/log").body == "log of 03-01T22:50:00"
+    expect becomes_true(2m, () => count_files_containing("log of") == 2)
+  })
+}
+
+test "midnight's work outlasts crashes" with scenarios { pass_midnight(only: crashes) }
+test "midnight's work outlasts a full disk" with scenarios { pass_midnight(only: full_disk) }
+
+test "midnight's work outlasts disk errors" with scenarios {
+  pass_midnight(only: [:error], except: full_disk)
+}
+
+// A full disk is one kind of `:error`.
+test "midnight's work outlasts every other fault" with scenarios {
+  pass_midnight(except: crashes + [:error])
+}
