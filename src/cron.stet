@@ -27,10 +27,6 @@ fn Values.add_range(edit self, first: Int, last: Int, step: Int) {
   }
 
   for value in first..last + 1 {
-    invariant every other in 0..64 {
-      @has(other) == ((old self).has(other) or is_in_range(first, value - 1, step, other))
-    }
-
     if (value - first) % step == 0 { @set(value, true) }
   }
 }

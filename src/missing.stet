@@ -47,8 +47,6 @@ pub fn check_slots(edit state: State, edit tx: Tx, name: Str) {
       job.checked_through > first.checked_through
     }
 
-    invariant identical(job.schedule, first.schedule)
-      and identical(job.definition, first.definition)
     invariant every key: SlotKey {
       state.slots.row(key) == (old state).slots.row(key)
         or ((old state).slots.row(key) is none

@@ -88,6 +88,10 @@ fn prune_some(edit state: State, edit tx: Tx, name: Str, limit: Size) {
   if unwanted.size <= limit {
     state.to_prune.remove(name)
   } else {
+    // This is the log that shows that the batch removed some.
+    prove limit == 0
+      or ((old state).logs.row((name, unwanted[0])) is not none
+        and state.logs.row((name, unwanted[0])) is none)
     _ = state.to_prune.update(name, due => { due += 1ms })
   }
 
@@ -147,14 +151,12 @@ fn newest_first(state: State, name: Str) -> List<FiledLog> {
 
   var logs = List<FiledLog>()
   for row in state.logs.all().under(name).reversed() {
-    invariant retention.is_newest_first(logs)
     invariant every key: RunKey {
       if _rest.rows_left().get(key) is not none {
         key.0 == name and every log in logs { key.1 < log.started_at }
       }
     }
 
-    invariant every log in logs { state.has_log(name, log) }
     invariant every log: FiledLog {
       if state.has_log(name, log) {
         logs.has(log) or _rest.rows_left().get((name, log.started_at)) is not none

@@ -13,6 +13,7 @@ proof fn counts_later_days(logs: [FiledLog], period: Period, days: [Int], i: Int
   claim periods_from(logs, period, days[i] + 1) == days.size - 1 - i
   decreases days.size - i
 
+  // No day between this one and the next is counted, and the next is counted once.
   if i + 1 < days.size {
     counts_later_days(logs, period, days, i + 1)
     skips_empty_days(logs, period, days[i] + 1, days[i + 1])
@@ -27,6 +28,7 @@ proof fn skips_empty_days(logs: [FiledLog], period: Period, from: Int, to: Int) 
   claim periods_from(logs, period, from) == periods_from(logs, period, to)
   decreases to - from
 
+  // Go a day at a time.
   if from < to {
     counts_one_day(logs, period, from)
     skips_empty_days(logs, period, from + 1, to)
@@ -88,6 +90,8 @@ proof fn same_recent_periods(
   claim min(periods_from(left, period, from), count) == min(periods_from(logs, period, from), count)
   decreases calendar_end + 1 - from
 
+  // Going back from the calendar's end, both lists count the same periods until they have `count`,
+  // since the newest log of each of those is retained.
   if from <= calendar_end {
     same_recent_periods(logs, left, period, count, from + 1)
     counts_one_day(logs, period, from)
