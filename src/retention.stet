@@ -104,7 +104,7 @@ fn newest_of_each(logs: [FiledLog], period: Period, count: Count) -> List<Bool> 
 
     invariant marks.count(is_marked => is_marked) + waiting.size == latest.size
 
-    marks.push(waiting.swap_remove(period.around(log.filed_at)))
+    marks.push(not waiting.is_empty() and waiting.swap_remove(period.around(log.filed_at)))
   }
 
   marks
@@ -120,6 +120,7 @@ fn latest_periods(logs: [FiledLog], period: Period, count: Count) -> Set<Int> {
   }
 
   var days = logs.map(log => period.around(log.filed_at))
+  days.dedup()  // Neighbors usually share a period, so this leaves little to sort.
   days.sort()
   days.dedup()
   prove every day: Int { days.has(day) == has_period(logs, period, day) }
