@@ -48,7 +48,11 @@
 - A run that exits with an error fills its slot, and is kept or pruned like any other.
 - Pruning is at midnight UTC, or at the next start if the service was down then. A week begins on
   Monday. A log counts toward the day of its slot, or of its start if it has none, and "newest" goes
-  by start, not by upload.
+  by start, not by upload. The latest days go by their dates, even if a longer grace period has
+  filed a newer log under an earlier one.
+- A log or a new `keep` that arrives while its job is being pruned counts for the rest of that
+  night. Raising the counts brings no log back.
+- A machine that uploads to another machine's job gets the same 404 as for a job that doesn't exist.
 - Long JSON replies are gzipped for a client that accepts that. Logs are sent uncompressed.
 - Everyone on the team can read every log and redefine every job. Only an admin manages people and
   keys, and a key works until it's revoked. For a forgotten password, the admin removes the person

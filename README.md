@@ -50,23 +50,57 @@ Times are in RFC 3339. Runs and slots are listed newest first. Each list but tha
 `?limit=` (100, up to 1,000), and has a `next` to pass as `?cursor=`. NOTES.md has the finer rules.
 
 ## What's proved, and what isn't
-**Proved:**
-- The next time after a moment is strictly later, matches every field, and is the first that does.
-  Reading the fields from an expression's text is only tested, against another implementation.
+The proofs take the word of Stet's libraries for the store and the calendar, and times are those of
+the server's clock.
+
+**Proved of schedules:**
+- An expression that's accepted matches just the minutes that all five of its fields list. Reading
+  one item of a list, such as `mon-fri` or `*/5`, the shorthands, and which expressions are accepted
+  are only tested, partly against another implementation.
+- The next time after a moment is strictly later, matches the expression, and is the first that
+  does.
+- A new or redefined job has the definition that it was given, and from then on has exactly that
+  expression's slots, or none if it's paused. No change adds or drops a slot whose time has come.
+
+**Proved of runs and slots:**
+- Recording a run accepts every new run of a job, and stores its exit code and its log. A repeat
+  changes nothing, and a different log for the same start is refused. That a valid upload gets that
+  far, and is then saved, is only tested.
+- No job or run is ever removed, and no run is changed.
 - A run is matched to the latest slot at or before its start whose grace period wasn't over, if
   there is one. It fills no other, and a filled slot stays filled.
 - A slot is recorded as missing only if it's in the job's schedule, its grace period is over and no
-  run has filled it. The check passes over no slot. That it runs on time, and that the lists show
-  what it recorded, is only tested.
-- A new job has exactly its expression's slots, and redefining a job leaves its past slots alone.
-  That its later slots follow the new definition is only tested.
-- Given a job's logs from newest to oldest, retention picks the newest one, the newest of each
-  retained day, week and month up to the counts, and no others. Which period a time falls in, and
-  finding and removing the logs each night, are only tested.
-- No job or run is ever removed, and no run is changed.
+  run has filled it.
+- A job's next check is due by the time that an unchecked slot's grace period ends, and it then
+  moves on, passing over no slot. Starting from an empty store, every slot that counts as checked is
+  recorded as filled or missing. That the check runs when it's due is only tested.
 
-**Checked on every change:** a job's newest log is never deleted.
+**Proved of pruning:**
+- Each log is filed under its run's slot, or under its start if it has none, and stays so.
+- Retention keeps a job's newest log, and the newest of each of the latest days, weeks and months
+  that have a log, up to the job's counts. No change, by any route or background job, deletes one of
+  those. Nor does any delete a log without leaving the job a newer one.
+- A night begins with every job. Each batch removes some of one job's other logs, and doesn't change
+  which are to be kept. The job's night only ends when exactly those are left, going by its logs and
+  counts at the last batch. That nights begin at midnight, that the batches are run, and that the
+  files are freed are only tested.
 
-**Only tested:** who may call each route, downloads, the wrapper, and that accepted runs survive
-crashes, power failures and a full disk. Missing slots and retention are also compared with plain
-models.
+**Proved of access:**
+- Every route but `POST /login` and `GET /healthz` needs a credential. Which routes take a person's,
+  an admin's or a machine's is only tested.
+- A run is only recorded after a check that the caller's key is that of the job's machine, and that
+  the start is from 1970 to five minutes ahead. That check refuses nothing else, and refuses another
+  machine's job just as it does one that doesn't exist. That it's made again when a slow upload is
+  saved is only tested.
+
+**Checked on every change:** there are at most 10,000 jobs.
+
+**Only tested:**
+- Reading requests and writing replies, including the lists of runs, logs and missing slots,
+  downloads, and the wrapper.
+- That no reply tells another machine or a stranger that a job or a run exists.
+- That accepted runs and midnight's work survive crashes, power failures, and a full or failing
+  disk. `stet test --thorough` tries every single fault that the simulator has for those scenes.
+
+Missing slots and pruning are also compared with plain models, with late uploads, and with grace
+periods and counts that change along the way.

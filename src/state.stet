@@ -202,6 +202,7 @@ pub State is saved_state.Stored {
 
     // These would read too many rows to check as the server runs, so they're only proved.
     if not tx.skips_proof {
+      // No log that retention keeps is deleted.
       proved require every key: RunKey {
         if before.should_keep(key) { logs.row(key) is not none }
       }
