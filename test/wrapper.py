@@ -1,0 +1,87 @@
+#!/usr/bin/env python3
+"""Tries wrapper/archive-run against the built server. Like run.sh, it runs in an empty folder."""
+import itertools
+import json
+import os
+import subprocess
+import unittest
+import urllib.request
+from pathlib import Path
+
+WRAPPER = Path(__file__).resolve().parent.parent / "wrapper/archive-run"
+URL = os.environ["URL"]
+PASSWORD = "a long password"
+job_numbers = itertools.count()
+token = ""
+
+
+def call(method, path, body=None):
+    headers = {"Authorization": f"Bearer {token}", "Content-Type": "application/json"}
+    data = body and json.dumps(body).encode()
+    request = urllib.request.Request(URL + path, data, headers, method=method)
+    with urllib.request.urlopen(request) as reply:
+        return reply.read()
+
+
+def setUpModule():
+    global token
+    settings = {**os.environ, "ADMIN_NAME": "admin", "ADMIN_PASSWORD": PASSWORD}
+    with open("server.log", "w") as log:
+        server = subprocess.Popen(os.environ["PROGRAM"], env=settings, stdout=log, stderr=log)
+    unittest.addModuleCleanup(server.wait)
+    unittest.addModuleCleanup(server.terminate)
+    retries = ["--retry", "60", "--retry-delay", "1", "--retry-all-errors"]
+    subprocess.run(["curl", "-fs", *retries, "-o", os.devnull, f"{URL}/healthz"], check=True)
+
+    login = call("POST", "/login", {"name": "admin", "password": PASSWORD})
+    token = json.loads(login)["token"]
+    key = call("POST", "/machines/db1/keys", {"password": PASSWORD})
+    Path("key").write_text(json.loads(key)["key"])
+
+
+class Run:
+    """Starts a shell script under the wrapper, as a new job with a process group of its own."""
+
+    def __init__(self, script, **settings):
+        self.job = f"job{next(job_numbers)}"
+        keep = {"days": 7, "weeks": 4, "months": 12}
+        call("PUT", f"/jobs/{self.job}", {"machine": "db1", "cron": "@daily", "keep": keep})
+
+        self.temporary = Path(self.job).resolve()
+        self.temporary.mkdir()
+        self.settings = {
+            "PATH": os.environ["PATH"],
+            "TMPDIR": str(self.temporary),
+            "ARCHIVE_URL": URL,
+            "ARCHIVE_KEY_FILE": "key",
+            **settings,
+        }
+        self.process = subprocess.Popen(
+            [WRAPPER, self.job, "sh", "-c", script],
+            env=self.settings,
+            stdin=subprocess.DEVNULL,
+            stdout=subprocess.PIPE,
+            stderr=subprocess.STDOUT,
+            start_new_session=True,
+        )
+
+    def finish(self):
+        """Waits for the wrapper, and notes what it printed and what it stored."""
+        self.printed = self.process.communicate(timeout=60)[0]
+        self.status = self.process.returncode
+        runs = f"/jobs/{self.job}/runs"
+        self.stored = [
+            (run["exit_code"], call("GET", f"{runs}/{run['started_at']}/log"))
+            for run in json.loads(call("GET", runs))["runs"]
+        ]
+        return self
+
+
+class WholeOutput(unittest.TestCase):
+    def test_writing_to_dev_stderr_keeps_what_came_before(self):
+        run = Run("echo copied the tables; echo oops >/dev/stderr; echo done").finish()
+        self.assertEqual(run.stored, [(0, b"copied the tables\noops\ndone\n")])
+
+
+if __name__ == "__main__":
+    unittest.main()
