@@ -4,6 +4,7 @@ import itertools
 import json
 import os
 import subprocess
+import time
 import unittest
 import urllib.request
 from pathlib import Path
@@ -21,6 +22,13 @@ def call(method, path, body=None):
     request = urllib.request.Request(URL + path, data, headers, method=method)
     with urllib.request.urlopen(request) as reply:
         return reply.read()
+
+
+def wait_for_file(path):
+    deadline = time.monotonic() + 60
+    while not path.exists():
+        assert time.monotonic() < deadline, f"{path} never appeared"
+        time.sleep(0.01)
 
 
 def setUpModule():
@@ -81,6 +89,27 @@ class WholeOutput(unittest.TestCase):
     def test_writing_to_dev_stderr_keeps_what_came_before(self):
         run = Run("echo copied the tables; echo oops >/dev/stderr; echo done").finish()
         self.assertEqual(run.stored, [(0, b"copied the tables\noops\ndone\n")])
+
+    def test_the_log_is_all_that_was_written_however_it_was_written(self):
+        ways = ["", ">&2", ">/dev/stdout", ">>/dev/stderr", "| tee /dev/stderr >/dev/null"]
+        long_line = b"x" * 200_000  # This is more than a pipe holds.
+        Path("first").write_bytes(b"\0\xff\r\n")
+        Path("second").write_bytes(long_line)
+        for first, second in itertools.product(ways, ways):
+            with self.subTest(first=first, second=second):
+                run = Run(f"cat first {first}; cat second {second}; printf end; exit 3").finish()
+                self.assertTrue(run.stored == [(3, b"\0\xff\r\n" + long_line + b"end")])
+                self.assertEqual((run.status, run.printed), (3, b""))
+                self.assertEqual(list(run.temporary.iterdir()), [])
+
+    def test_a_process_that_the_job_leaves_running_is_not_waited_for_or_harmed(self):
+        os.mkfifo("go")
+        run = Run("echo started; (read line <go; echo late; echo late; touch survived) &")
+        try:
+            self.assertEqual(run.finish().stored, [(0, b"started\n")])
+        finally:
+            Path("go").write_text("\n")
+        wait_for_file(Path("survived"))
 
 
 if __name__ == "__main__":
