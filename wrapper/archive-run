@@ -14,11 +14,25 @@ fi
 job=$1
 shift
 started_at=$(date -u +%Y-%m-%dT%H:%M:%SZ)
-log=$(mktemp) || exec "$@"  # With nowhere to keep its log, the job still runs.
-trap 'rm -f "$log"' EXIT
+folder=$(mktemp -d) || exec "$@"  # With nowhere to keep its log, the job still runs.
+log=$folder/log
+mkfifo "$folder/output" || { rm -rf "$folder"; exec "$@"; }
+trap 'rm -rf "$folder"' EXIT
+
+# The job writes to a pipe. If it had the file itself, `echo oops >/dev/stderr` would empty that.
+# Unlike cat, tee goes on reading when the disk is full, so the job isn't killed by a broken pipe.
+tee "$log" >/dev/null 2>&1 <"$folder/output" &
+copier=$!
 
 status=0
-("$@") >"$log" 2>&1 || status=$?
+("$@") >"$folder/output" 2>&1 || status=$?
+
+# A daemon that the job started may hold the pipe open for good, so wait for five seconds at most.
+waits=0
+while kill -0 "$copier" 2>/dev/null && [ "$waits" -lt 50 ]; do
+  sleep 0.1
+  waits=$((waits + 1))
+done
 
 # The settings are read only now, so that a mistake in them doesn't keep the job from running. The
 # key goes through a pipe, since other users can see a command's arguments.
