@@ -1,9 +1,12 @@
 #!/usr/bin/env python3
 """Tries wrapper/archive-run against the built server. Like run.sh, it runs in an empty folder."""
+import contextlib
+import http.server
 import itertools
 import json
 import os
 import subprocess
+import threading
 import time
 import unittest
 import urllib.request
@@ -45,6 +48,30 @@ def setUpModule():
     token = json.loads(login)["token"]
     key = call("POST", "/machines/db1/keys", {"password": PASSWORD})
     Path("key").write_text(json.loads(key)["key"])
+
+
+@contextlib.contextmanager
+def other_server(status, body=b""):
+    """Yields the address of a server that isn't the archive, and always gives this reply."""
+
+    class Handler(http.server.BaseHTTPRequestHandler):
+        def do_PUT(self):
+            self.rfile.read(int(self.headers["Content-Length"]))
+            self.send_response(status)
+            self.send_header("Location", f"https://localhost{self.path}")
+            self.send_header("Content-Length", str(len(body)))
+            self.end_headers()
+            self.wfile.write(body)
+
+        def log_message(self, *_):
+            pass
+
+    with http.server.HTTPServer(("127.0.0.1", 0), Handler) as server:
+        threading.Thread(target=server.serve_forever, args=[0.01]).start()
+        try:
+            yield f"http://127.0.0.1:{server.server_port}"
+        finally:
+            server.shutdown()
 
 
 class Run:
@@ -110,6 +137,12 @@ class WholeOutput(unittest.TestCase):
         finally:
             Path("go").write_text("\n")
         wait_for_file(Path("survived"))
+
+
+class StoredOrPrinted(unittest.TestCase):
+    def test_a_redirect_to_https_is_not_taken_for_an_upload(self):
+        with other_server(301) as url:
+            self.assertIn(b"precious\n", Run("echo precious", ARCHIVE_URL=url).finish().printed)
 
 
 if __name__ == "__main__":
