@@ -55,6 +55,8 @@ def other_server(status, body=b""):
     """Yields the address of a server that isn't the archive, and always gives this reply."""
 
     class Handler(http.server.BaseHTTPRequestHandler):
+        protocol_version = "HTTP/1.1"
+
         def do_PUT(self):
             self.rfile.read(int(self.headers["Content-Length"]))
             self.send_response(status)
@@ -143,6 +145,24 @@ class StoredOrPrinted(unittest.TestCase):
     def test_a_redirect_to_https_is_not_taken_for_an_upload(self):
         with other_server(301) as url:
             self.assertIn(b"precious\n", Run("echo precious", ARCHIVE_URL=url).finish().printed)
+
+    def test_the_log_is_printed_unless_the_archive_says_that_it_has_it(self):
+        # curl would spend a minute retrying 408, 429 and most of the 5xx.
+        statuses = [200, 201, 202, 204, 301, 302, 303, 304, 307, 308, 400, 401, 404, 409, 413, 507]
+        for status, body in itertools.product(statuses, [b"", b"<h1>Sign in</h1>", b"{}"]):
+            with self.subTest(status=status, body=body), other_server(status, body) as url:
+                run = Run("echo precious; exit 3", ARCHIVE_URL=url).finish()
+                self.assertTrue(run.printed.endswith(b"\nprecious\n"), run.printed)
+                self.assertEqual(run.status, 3)
+
+    def test_a_repeat_of_an_upload_counts_as_stored(self):
+        # The job uploads its own run first, as if the reply to an earlier try had been lost.
+        Path("fixed-clock").mkdir()
+        Path("fixed-clock/date").write_text("#!/bin/sh\necho 2020-01-01T00:00:00Z\n")
+        Path("fixed-clock/date").chmod(0o755)
+        script = f'"{WRAPPER}" "$(basename "$TMPDIR")" echo precious; echo precious'
+        run = Run(script, PATH=f"fixed-clock:{os.environ['PATH']}").finish()
+        self.assertEqual((run.stored, run.printed), ([(0, b"precious\n")], b""))
 
 
 if __name__ == "__main__":
