@@ -38,10 +38,15 @@ done
 # key goes through a pipe, since other users can see a command's arguments.
 upload() {
   key=$(cat "$ARCHIVE_KEY_FILE") || return
-  printf 'Authorization: Bearer %s\n' "$key" |
+  reply=$(printf 'Authorization: Bearer %s\n' "$key" |
     curl --silent --show-error --fail --retry 6 --retry-connrefused --max-time 3600 \
-      --header @- --upload-file "$log" --output /dev/null \
-      "$ARCHIVE_URL/jobs/$job/runs/$started_at?exit_code=$status"
+      --header @- --upload-file "$log" \
+      "$ARCHIVE_URL/jobs/$job/runs/$started_at?exit_code=$status") || return
+
+  # curl also succeeds on a redirect, or on a page from some other server.
+  case $reply in *'"log_sha256"'*) return 0 ;; esac
+  echo "archive-run: the reply isn't the archive's, so check ARCHIVE_URL" >&2
+  return 1
 }
 
 if ! upload; then
