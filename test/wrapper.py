@@ -5,6 +5,7 @@ import http.server
 import itertools
 import json
 import os
+import signal
 import subprocess
 import threading
 import time
@@ -163,6 +164,14 @@ class StoredOrPrinted(unittest.TestCase):
         script = f'"{WRAPPER}" "$(basename "$TMPDIR")" echo precious; echo precious'
         run = Run(script, PATH=f"fixed-clock:{os.environ['PATH']}").finish()
         self.assertEqual((run.stored, run.printed), ([(0, b"precious\n")], b""))
+
+
+class Stopping(unittest.TestCase):
+    def test_a_job_that_is_stopped_with_its_wrapper_has_its_log_stored(self):
+        run = Run('echo stuck; touch "$TMPDIR/ready"; exec sleep 30')
+        wait_for_file(run.temporary / "ready")
+        os.killpg(run.process.pid, signal.SIGTERM)  # as `timeout` or a shutdown does
+        self.assertEqual(run.finish().stored, [(143, b"stuck\n")])
 
 
 if __name__ == "__main__":
