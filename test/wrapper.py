@@ -6,6 +6,7 @@ import itertools
 import json
 import os
 import signal
+import socket
 import subprocess
 import threading
 import time
@@ -16,6 +17,7 @@ from pathlib import Path
 WRAPPER = Path(__file__).resolve().parent.parent / "wrapper/archive-run"
 URL = os.environ["URL"]
 PASSWORD = "a long password"
+STOP_SIGNALS = [signal.SIGHUP, signal.SIGINT, signal.SIGTERM]
 job_numbers = itertools.count()
 token = ""
 
@@ -37,6 +39,10 @@ def wait_for_file(path):
 
 def setUpModule():
     global token
+    # If this script was started with one of these ignored, the wrapper would inherit that.
+    for number in STOP_SIGNALS:
+        signal.signal(number, signal.default_int_handler)
+
     settings = {**os.environ, "ADMIN_NAME": "admin", "ADMIN_PASSWORD": PASSWORD}
     with open("server.log", "w") as log:
         server = subprocess.Popen(os.environ["PROGRAM"], env=settings, stdout=log, stderr=log)
@@ -172,6 +178,35 @@ class Stopping(unittest.TestCase):
         wait_for_file(run.temporary / "ready")
         os.killpg(run.process.pid, signal.SIGTERM)  # as `timeout` or a shutdown does
         self.assertEqual(run.finish().stored, [(143, b"stuck\n")])
+
+    def test_a_signal_during_the_job_loses_nothing_that_it_writes(self):
+        for number, send in itertools.product(STOP_SIGNALS, [os.killpg, os.kill]):
+            with self.subTest(signal=number.name, send=send.__name__):
+                run = Run("""
+                    exec 2>/dev/null
+                    trap 'echo cleaned up; exit 7' HUP INT TERM
+                    echo working
+                    : >"$TMPDIR/ready"
+                    until [ -e "$TMPDIR/go" ]; do sleep 0.01; done
+                    echo finished
+                """)
+                wait_for_file(run.temporary / "ready")
+                send(run.process.pid, number)
+                (run.temporary / "go").touch()
+                status, end = (7, b"cleaned up\n") if send is os.killpg else (0, b"finished\n")
+                self.assertEqual(run.finish().stored, [(status, b"working\n" + end)])
+                self.assertEqual(run.status, status)
+
+    def test_a_signal_during_the_upload_has_the_log_printed(self):
+        for number in STOP_SIGNALS:
+            with self.subTest(signal=number.name), socket.create_server(("127.0.0.1", 0)) as silent:
+                url = f"http://127.0.0.1:{silent.getsockname()[1]}"
+                run = Run("echo precious; exit 3", ARCHIVE_URL=url)
+                silent.settimeout(60)
+                with silent.accept()[0]:
+                    os.killpg(run.process.pid, number)
+                    self.assertTrue(run.finish().printed.endswith(b"\nprecious\n"), run.printed)
+                    self.assertEqual(run.status, 3)
 
 
 if __name__ == "__main__":
