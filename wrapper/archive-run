@@ -19,9 +19,12 @@ log=$folder/log
 mkfifo "$folder/output" || { rm -rf "$folder"; exec "$@"; }
 trap 'rm -rf "$folder"' EXIT
 
+# A signal to the process group ends the job or curl, and the wrapper stays to deal with the log.
+trap : HUP INT TERM
+
 # The job writes to a pipe. If it had the file itself, `echo oops >/dev/stderr` would empty that.
 # Unlike cat, tee goes on reading when the disk is full, so the job isn't killed by a broken pipe.
-tee "$log" >/dev/null 2>&1 <"$folder/output" &
+(trap '' HUP INT TERM; exec tee "$log" <"$folder/output") >/dev/null 2>&1 &
 copier=$!
 
 status=0
@@ -30,7 +33,7 @@ status=0
 # A daemon that the job started may hold the pipe open for good, so wait for five seconds at most.
 waits=0
 while kill -0 "$copier" 2>/dev/null && [ "$waits" -lt 50 ]; do
-  sleep 0.1
+  sleep 0.1 || true
   waits=$((waits + 1))
 done
 
