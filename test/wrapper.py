@@ -209,5 +209,12 @@ class Stopping(unittest.TestCase):
                     self.assertEqual(run.status, 3)
 
 
+class TemporaryFiles(unittest.TestCase):
+    def test_a_job_that_empties_the_temporary_folder_has_its_log_printed(self):
+        run = Run('echo precious; rm -rf "$TMPDIR"/*').finish()
+        self.assertTrue(run.printed.endswith(b"\nprecious\n"), run.printed)
+        self.assertEqual(run.status, 0)
+
+
 if __name__ == "__main__":
     unittest.main()
