@@ -5,6 +5,7 @@ import http.server
 import itertools
 import json
 import os
+import resource
 import signal
 import socket
 import subprocess
@@ -83,10 +84,16 @@ def other_server(status, body=b""):
             server.shutdown()
 
 
+def fill_disk():
+    """Makes this process's writes to a file fail after 1,000 bytes."""
+    signal.signal(signal.SIGXFSZ, signal.SIG_IGN)
+    resource.setrlimit(resource.RLIMIT_FSIZE, (1000, 1000))
+
+
 class Run:
     """Starts a shell script under the wrapper, as a new job with a process group of its own."""
 
-    def __init__(self, script, **settings):
+    def __init__(self, script, prepare=None, **settings):
         self.job = f"job{next(job_numbers)}"
         keep = {"days": 7, "weeks": 4, "months": 12}
         call("PUT", f"/jobs/{self.job}", {"machine": "db1", "cron": "@daily", "keep": keep})
@@ -107,6 +114,7 @@ class Run:
             stdout=subprocess.PIPE,
             stderr=subprocess.STDOUT,
             start_new_session=True,
+            preexec_fn=prepare,
         )
 
     def finish(self):
@@ -214,6 +222,26 @@ class TemporaryFiles(unittest.TestCase):
         run = Run('echo precious; rm -rf "$TMPDIR"/*').finish()
         self.assertTrue(run.printed.endswith(b"\nprecious\n"), run.printed)
         self.assertEqual(run.status, 0)
+
+    def test_no_trouble_with_the_files_harms_the_job_or_loses_output_silently(self):
+        output = b"".join(b"%d\n" % n for n in range(1, 50_001))
+        troubles = {
+            "no folder": ("", "", {"TMPDIR": "nowhere"}),
+            "removed first": ('rm -r "$TMPDIR"', "", {}),
+            "removed last": ("", 'rm -r "$TMPDIR"', {}),
+            "full": ("", "", {"prepare": fill_disk}),
+        }
+        for trouble, status in itertools.product(troubles, [0, 3]):
+            with self.subTest(trouble=trouble, status=status):
+                before, after, options = troubles[trouble]
+                script = f"set -e\n{before}\nseq 50000\n{after}\nexit {status}"
+                run = Run(script, **options).finish()
+                self.assertEqual(run.status, status)
+                if trouble == "full":
+                    self.assertEqual(run.stored, [(status, output[:1000])])
+                    self.assertIn(b"cut short", run.printed)
+                else:
+                    self.assertTrue(run.printed.endswith(output), run.printed[:500])
 
 
 if __name__ == "__main__":
