@@ -244,5 +244,11 @@ class TemporaryFiles(unittest.TestCase):
                     self.assertTrue(run.printed.endswith(output), run.printed[:500])
 
 
+class Environment(unittest.TestCase):
+    def test_a_job_gets_its_own_variable_named_log(self):
+        run = Run('echo "$log"', log="/var/log/backup").finish()
+        self.assertEqual(run.stored, [(0, b"/var/log/backup\n")])
+
+
 if __name__ == "__main__":
     unittest.main()
