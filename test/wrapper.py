@@ -5,6 +5,7 @@ import http.server
 import itertools
 import json
 import os
+import re
 import resource
 import signal
 import socket
@@ -248,6 +249,15 @@ class Environment(unittest.TestCase):
     def test_a_job_gets_its_own_variable_named_log(self):
         run = Run('echo "$log"', log="/var/log/backup").finish()
         self.assertEqual(run.stored, [(0, b"/var/log/backup\n")])
+
+    def test_a_job_gets_every_variable_but_those_named_for_the_archive(self):
+        words = set(re.findall(r"\b[A-Za-z_]\w*", WRAPPER.read_text()))
+        names = {word for word in words if not word.lower().startswith("archive_")}
+        names -= {"self", "script", "prepare", "PATH", "TMPDIR"}  # Run uses these.
+        run = Run("env", **dict.fromkeys(names, "mine")).finish()
+        [(_, log)] = run.stored
+        given = dict(line.split("=", 1) for line in log.decode().splitlines())
+        self.assertEqual([name for name in sorted(names) if given.get(name) != "mine"], [])
 
 
 if __name__ == "__main__":
