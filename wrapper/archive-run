@@ -11,14 +11,19 @@ if [ $# -lt 2 ]; then
   exit 2
 fi
 
-job=$1
+# The job would see a change to any variable that it inherits, so these all have a prefix.
+archive_job=$1
 shift
-started_at=$(date -u +%Y-%m-%dT%H:%M:%SZ)
-folder=$(mktemp -d) || exec "$@"  # With nowhere to keep its log, the job still runs.
-log=$folder/log
-mkfifo "$folder/output" && touch "$log" || { rm -rf "$folder"; exec "$@"; }
-exec 8<"$log"  # The log can still be printed from here if the job removes it.
-trap 'rm -rf "$folder"' EXIT
+archive_started_at=$(date -u +%Y-%m-%dT%H:%M:%SZ)
+archive_folder=$(mktemp -d) || exec "$@"  # With nowhere to keep its log, the job still runs.
+archive_log=$archive_folder/log
+if ! mkfifo "$archive_folder/output" || ! touch "$archive_log"; then
+  rm -rf "$archive_folder"
+  exec "$@"
+fi
+
+exec 8<"$archive_log"  # The log can still be printed from here if the job removes it.
+trap 'rm -rf "$archive_folder"' EXIT
 
 # A signal to the process group ends the job or curl, and the wrapper stays to deal with the log.
 trap : HUP INT TERM
@@ -28,41 +33,42 @@ trap : HUP INT TERM
 (
   trap '' HUP INT TERM
   cat || { cat >/dev/null; exit 1; }
-) >"$log" 2>/dev/null <"$folder/output" &
-copier=$!
+) >"$archive_log" 2>/dev/null <"$archive_folder/output" &
+archive_copier=$!
 
-status=0
-("$@") >"$folder/output" 2>&1 8<&- || status=$?
+archive_status=0
+("$@") >"$archive_folder/output" 2>&1 8<&- || archive_status=$?
 
 # A daemon that the job started may hold the pipe open for good, so wait for five seconds at most.
-waits=0
-while kill -0 "$copier" 2>/dev/null && [ "$waits" -lt 50 ]; do
+archive_waits=0
+while kill -0 "$archive_copier" 2>/dev/null && [ "$archive_waits" -lt 50 ]; do
   sleep 0.1 || true
-  waits=$((waits + 1))
+  archive_waits=$((archive_waits + 1))
 done
 
-if [ "$waits" -lt 50 ] && ! wait "$copier"; then
-  echo "archive-run: this log of $job is cut short, since $folder couldn't hold it" >&2
+if [ "$archive_waits" -lt 50 ] && ! wait "$archive_copier"; then
+  echo "archive-run: this log of $archive_job is cut short, since its disk couldn't hold it" >&2
 fi
 
 # The settings are read only now, so that a mistake in them doesn't keep the job from running. The
 # key goes through a pipe, since other users can see a command's arguments.
 upload() {
-  key=$(cat "$ARCHIVE_KEY_FILE") || return
-  reply=$(printf 'Authorization: Bearer %s\n' "$key" |
+  archive_key=$(cat "$ARCHIVE_KEY_FILE") || return
+  archive_reply=$(printf 'Authorization: Bearer %s\n' "$archive_key" |
     curl --silent --show-error --fail --retry 6 --retry-connrefused --max-time 3600 \
-      --header @- --upload-file "$log" \
-      "$ARCHIVE_URL/jobs/$job/runs/$started_at?exit_code=$status") || return
+      --header @- --upload-file "$archive_log" \
+      "$ARCHIVE_URL/jobs/$archive_job/runs/$archive_started_at?exit_code=$archive_status") ||
+    return
 
   # curl also succeeds on a redirect, or on a page from some other server.
-  case $reply in *'"log_sha256"'*) return 0 ;; esac
+  case $archive_reply in *'"log_sha256"'*) return 0 ;; esac
   echo "archive-run: the reply isn't the archive's, so check ARCHIVE_URL" >&2
   return 1
 }
 
 if ! upload; then
-  echo "archive-run: couldn't upload this log of $job, which started at $started_at:" >&2
+  echo "archive-run: couldn't upload this log of $archive_job, from $archive_started_at:" >&2
   cat <&8 >&2
 fi
 
-exit "$status"
+exit "$archive_status"
