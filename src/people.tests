@@ -1,4 +1,4 @@
-import server/scenarios { anonymous }
+import server/scenarios { anonymous, start }
 import ./scenes { add_person, job_json, with_server }
 
 test "a person can work with jobs until the admin removes them" with scenarios {
@@ -42,5 +42,17 @@ test "a new password or a logout ends a session" with scenarios {
     expect renewed.post("/logout", "").status() == 204
     expect renewed.get("/jobs").status() == 401
     expect anonymous().post("/login", `{"name":"admin","password":"a better one"}`).status() == 200
+  })
+}
+
+fn restart_with_admin(name: Str) { start(["ADMIN_NAME={name}", "ADMIN_PASSWORD={name} password"]) }
+
+test "an admin who has left is removed by the one who replaces them" with scenarios {
+  with_server(() => {
+    former = scenes.log_in("admin")
+    id = former.get("/people").text_at("people.0.id")
+    restart_with_admin("boss")
+    expect scenes.log_in("boss").delete("/people/{id}").status() == 204
+    expect former.get("/jobs").status() == 401
   })
 }
