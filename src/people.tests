@@ -56,3 +56,37 @@ test "an admin who has left is removed by the one who replaces them" with scenar
     expect former.get("/jobs").status() == 401
   })
 }
+
+// Each sequence of restarts has new names, a name that's used again, or both.
+test "the latest admin can remove everyone else, and nobody can remove them" with scenarios {
+  with_server(() => {
+    _ = add_person(scenes.log_in("admin"), "ann")
+    var names: List<Text> = ["ann", "admin"]
+    for _ in 0..3 {
+      name = each("admin", "boss", "chief")
+      restart_with_admin(name)
+      names.push_unique(name)
+    }
+
+    latest_name = names.pop() else panic("there's an admin")
+    latest = scenes.log_in(latest_name)
+    people = names.map(name => scenes.log_in(name))
+    listed = latest.get("/people")
+    ids = Map.of_pairs(List.filled_by(listed.int_at("people.size"), i => {
+      (listed.text_at("people.{i}.name"), listed.text_at("people.{i}.id"))
+    }))
+
+    for person in people + [latest] {
+      expect person.delete("/people/{ids[latest_name]}").status() == 403
+    }
+
+    key_form = json.object().put("password", "{latest_name} password").finish()
+    expect latest.post("/machines/db1/keys", key_form).status() == 201
+    for name in names { expect latest.delete("/people/{ids[name]}").status() == 204 }
+
+    // A setting that was left behind doesn't bring a removed admin back.
+    restart_with_admin("admin")
+    for person in people { expect person.get("/jobs").status() == 401 }
+    expect latest.get("/people").int_at("people.size") == 1
+  })
+}
