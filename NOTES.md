@@ -56,7 +56,9 @@
 - Long JSON replies are gzipped for a client that accepts that. Logs are sent uncompressed.
 - Everyone on the team can read every log and redefine every job. Only an admin manages people and
   keys, and a key works until it's revoked. For a forgotten password, the admin removes the person
-  and adds them again. For a lost admin, restart with a new `ADMIN_NAME`.
+  and adds them again.
+- To replace an admin, restart with a new `ADMIN_NAME`. The new admin can remove the earlier ones,
+  who can't remove them, and should revoke the keys that they made.
 - The limits are 256 MiB for a log, 64 GiB and 100,000 kept logs for a job, 10,000 for each count in
   `keep`, and 10,000 jobs. A run whose log is refused isn't recorded, so its slot goes missing. The
   wrapper then prints the log, for cron to mail.

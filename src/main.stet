@@ -60,7 +60,7 @@ pub fn main() {
   http_config.validate(host)
   store_options = saved_state.Options { files: uploads.quota }
   with saved_state.Store = saved_state_disk.open(database, store_options) {
-    members.add_admin_from_env("ADMIN_NAME", "ADMIN_PASSWORD", database)
+    people.add_admin()
     cores.each(config.core_count(port), _ => {
       http.serve(
         host,

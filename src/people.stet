@@ -8,7 +8,15 @@ import server/verbs { Verbs }
 import ./paging { Paging }
 import ./state { database }
 
+// An admin has this role or a higher one.
 pub const admin_role = 1
+
+// Adds the admin that the environment names, unless that name has been used. Staff can only remove
+// someone of a lower role, so each new admin outranks everyone who's there.
+pub fn add_admin() {
+  role = database.members().list().items.map(member => member.role + 1).max() else admin_role
+  members.add_admin_from_env("ADMIN_NAME", "ADMIN_PASSWORD", database, role)
+}
 
 pub fn add_routes(edit router: http.Router<Text>) {
   router.write("POST /logout", log_out)

@@ -45,7 +45,9 @@ test "a new password or a logout ends a session" with scenarios {
   })
 }
 
-fn restart_with_admin(name: Str) { start(["ADMIN_NAME={name}", "ADMIN_PASSWORD={name} password"]) }
+fn restart_with_admin(name: Str) {
+  start(["ADMIN_NAME={name}", "ADMIN_PASSWORD={name} password"])
+}
 
 test "an admin who has left is removed by the one who replaces them" with scenarios {
   with_server(() => {
