@@ -206,3 +206,13 @@ fn definition_for(plan: Plan, grace: GraceMinutes, is_paused: Bool) -> Definitio
   keep = Policy { days: 1, weeks: 0, months: 0 }
   Definition { machine: "db1", cron: valid(plan.cron), grace_seconds: grace * 60, keep, is_paused }
 }
+
+test "a slot that hasn't come isn't missing, though the clock was once past it" with scenarios {
+  with_job("@daily", (admin, db1) => {
+    skip_to("03-20T09:00:00")
+    skip_to("03-02T00:00:00")
+    _ = send_log(db1, "03-02T00:00:01")
+    expect missing_at(admin, "/missing").is_empty()
+    expect admin.get("/jobs/backup").json_at("overdue") == "false"
+  })
+}
