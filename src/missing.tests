@@ -216,3 +216,39 @@ test "a slot that hasn't come isn't missing, though the clock was once past it" 
     expect admin.get("/jobs/backup").json_at("overdue") == "false"
   })
 }
+
+type Hour = Int where 10 <= it <= 16
+data Visit { hour: Hour, is_past_grace: Bool, uploads: Bool }
+
+test "wherever the clock goes, just the missed slots that have come are reported" (
+  visits: [Visit; 5],
+) with scenarios {
+  with_job("@hourly", (admin, db1) => {
+    var passed = Set<Int>(), filled = Set<Int>()
+    for visit in visits {
+      skip_to("03-01T{visit.hour}:{if visit.is_past_grace { "30" } else { "05" }}:00")
+      for hour in 10..=visit.hour {
+        if hour < visit.hour or visit.is_past_grace { passed.add(hour) }
+      }
+
+      if visit.uploads {
+        _ = send_log(db1, "03-01T{visit.hour}:00:01")
+        filled.add(visit.hour)
+      }
+
+      var expected = List<Text>(), is_behind = false
+      for hour in 10..=visit.hour {
+        if filled.has(hour) {
+          is_behind = false
+        } else if passed.has(hour) {
+          expected.insert(0, "03-01T{hour}:00")
+          is_behind = true
+        }
+      }
+
+      expect missing_at(admin) == expected and missing_at(admin, "/missing") == expected
+      expect admin.get("/jobs/backup").json_at("overdue") == "{is_behind}"
+      expect admin.get("/jobs").json_at("jobs.0.overdue") == "{is_behind}"
+    }
+  })
+}
