@@ -41,8 +41,9 @@
   missing.
 - A new grace period applies to the slots that are still waiting, and to later uploads. It doesn't
   take back a slot that's already missing.
-- Grace periods go by the server's clock. If that's set back, the slots that were reported missing
-  stay so until they're filled, and a job that's defined again gets its slots from the new time on.
+- Grace periods go by the server's clock. If that's set back, a slot that was reported missing is
+  left out until its time comes again, and is then missing until it's filled. A job that's defined
+  again gets its slots from the new time on.
 - A run is identified by its job and its start. The same log and exit code again get 200, and
   different ones get 409. A start before 1970, or over five minutes ahead of the server, gets 400.
 - A run that exits with an error fills its slot, and is kept or pruned like any other.

@@ -63,9 +63,10 @@ pub fn check_slots(edit state: State, edit tx: Tx, name: Str) {
   state.jobs.put(name, job)
 }
 
-// Whether the job has missed a slot, and filled none since.
-pub fn is_overdue(state: State, name: Str) -> Bool {
-  state.slots.all().under(name).reversed().limit(1).values() is [:missing]
+// Whether the job has missed a slot, and filled none since. This and the lists stop at `now`, since
+// later slots are recorded as missing if the clock was once ahead.
+pub fn is_overdue(state: State, name: Str, now: Moment) -> Bool {
+  state.slots.all().under(name).through((name, now)).reversed().limit(1).values() is [:missing]
 }
 
 data MissingSlot is Json { job: Text, slot: Moment }
@@ -77,8 +78,9 @@ data Window is http.Query { since: Moment = Moment.epoch() }
 
 // Both lists have the latest slot first.
 fn list_all(_: SignedIn<Text>, request: Request, window: Window, paging: Paging) -> MissingPage {
+  now = Clock.now()
   database.read(request, state => {
-    slots = state.slots.all_by(it => it.missing_by_time).from(window.since).reversed()
+    slots = state.slots.all_by(it => it.missing_by_time).from(window.since).through(now).reversed()
     page = slots.page(paging.cursor, paging.limit, ((job, slot), _) => MissingSlot { job, slot })
     MissingPage { missing: page.items, next: page.next }
   })
@@ -91,10 +93,15 @@ fn list_for_job(
   window: Window,
   paging: Paging,
 ) -> MissingPage {
+  now = Clock.now()
   database.read(request, state => {
     _ = state.job(name)
-    slots =
-      state.slots.all_by(it => it.missing_by_job).under(name).from((name, window.since)).reversed()
+    slots = state.slots
+      .all_by(it => it.missing_by_job)
+      .under(name)
+      .from((name, window.since))
+      .through((name, now))
+      .reversed()
     page = slots.page(paging.cursor, paging.limit, ((job, slot), _) => MissingSlot { job, slot })
     MissingPage { missing: page.items, next: page.next }
   })

@@ -252,3 +252,11 @@ test "wherever the clock goes, just the missed slots that have come are reported
     }
   })
 }
+
+test "a window that begins in the future has no missing slots" with scenarios {
+  with_job("@hourly", (admin, _) => {
+    skip_to("03-01T12:30:00")
+    expect missing_at(admin, "{each("", "/jobs/backup")}/missing?since=2028-01-01T00:00:00Z")
+      .is_empty()
+  })
+}
