@@ -12,6 +12,13 @@
 4. **Days, "then" weeks, "then" months.** Each count starts from the newest log, so one log can be
    the one that's kept for its day, its week and its month. Should the weeks begin only where the
    kept days end?
+5. **A log that's too large.** A run whose log is over 256 MiB, or over its job's 64 GiB, isn't
+   recorded, so its slot is reported missing though the job ran. Should the run be recorded with
+   part of its log?
+6. **A server clock that was ahead.** The slots that it passed stay recorded as missing. Once the
+   clock is mended, each shows from its own time, without waiting for its grace period, and even if
+   the job has since been paused or given another expression. Should they be taken back? That would
+   also erase real ones if a clock were set back by mistake.
 
 ## Rules that must always hold
 1. The next slot after a moment is strictly later than it and matches every field of the
@@ -61,5 +68,12 @@
 - To replace an admin, restart with a new `ADMIN_NAME`. The new admin can remove the earlier ones,
   who can't remove them, and should revoke the keys that they made.
 - The limits are 256 MiB for a log, 64 GiB and 100,000 kept logs for a job, 10,000 for each count in
-  `keep`, and 10,000 jobs. A run whose log is refused isn't recorded, so its slot goes missing. The
-  wrapper then prints the log, for cron to mail.
+  `keep`, and 10,000 jobs. A run whose log is refused isn't recorded, so its slot goes missing.
+- The wrapper retries for about a minute if the service is down or busy, but not if the connection
+  breaks during an upload. It then prints the log, and the slot goes missing.
+- HUP, INT or TERM doesn't end the wrapper, which waits for its job and uploads the log. To stop a
+  job, signal the job or its process group, as `timeout` does.
+- If a job leaves a process running that has its output open, the log is uploaded five seconds after
+  the job ends.
+- The wrapper keeps the log under `TMPDIR`. If it can't make a folder there, or the job removes
+  that, the log is printed and not uploaded. If the disk fills up, it uploads what fit and says so.

@@ -24,7 +24,9 @@ a key for the machine that runs it:
       sed 's/.*"key":"\([^"]*\)".*/\1/' >$ARCHIVE_KEY_FILE)
 
 On that machine, set the two `ARCHIVE_` variables in the crontab, and put wrapper/archive-run and
-the job's name before its command. The wrapper needs only sh and curl. To try it by hand:
+the job's name before its command. It runs one command, so put a pipeline in `sh -c '…'`. It needs
+only curl and the usual Unix tools, and prints any log that it can't upload, for cron to mail. To
+try it by hand:
 
     wrapper/archive-run backup echo "all done"
     started_at=$(api /jobs/backup/logs | sed 's/.*"started_at":"\([^"]*\)".*/\1/')
@@ -90,14 +92,16 @@ the server's clock.
   an admin's or a machine's is only tested.
 - A run is only recorded after a check that the caller's key is that of the job's machine, and that
   the start is from 1970 to five minutes ahead. That check refuses nothing else, and refuses another
-  machine's job just as it does one that doesn't exist. That it's made again when a slow upload is
-  saved is only tested.
+  machine's job just as it does one that doesn't exist. That it's given the server's time, and is
+  made again when a slow upload is saved, is only tested.
 
 **Checked on every change:** there are at most 10,000 jobs.
 
 **Only tested:**
 - Reading requests and writing replies, including the lists of runs, logs and missing slots,
-  downloads, and the wrapper.
+  `overdue` and downloads.
+- That the wrapper stores or prints all that a job writes. Its tests need python3.
+- That a removed person loses access, and that the latest admin can remove the earlier ones.
 - That no reply tells another machine or a stranger that a job or a run exists.
 - That accepted runs and midnight's work survive crashes, power failures, and a full or failing
   disk. `stet test --thorough` tries every single fault that the simulator has for those scenes.
