@@ -1,21 +1,10 @@
 # Notes
 
 ## Open questions about the spec
-1. **Both day fields.** The spec says that a slot "matches every field", so `0 0 13 * fri` is due
-   only on Friday the 13th. Most cron daemons run that line on every 13th *and* every Friday. The
-   service follows the spec, so it wouldn't miss those other runs if they stopped. Such a job is
-   accepted with a `warning`. Should it follow the daemons instead?
-2. **Time zones.** The spec names none, so expressions, days, weeks and months are all in UTC. Do
-   any of the machines run cron in local time?
-3. **Which days are "recent".** They're the latest days that have a log, not the latest on the
-   calendar, so a job that stops doesn't lose its history. The same goes for weeks and months.
-4. **Days, "then" weeks, "then" months.** Each count starts from the newest log, so one log can be
-   the one that's kept for its day, its week and its month. Should the weeks begin only where the
-   kept days end?
-5. **A log that's too large.** A run whose log is over 256 MiB, or over its job's 64 GiB, isn't
+1. **A log that's too large.** A run whose log is over 256 MiB, or over its job's 64 GiB, isn't
    recorded, so its slot is reported missing though the job ran. Should the run be recorded with
    part of its log?
-6. **A server clock that was ahead.** The slots that it passed stay recorded as missing. Once the
+2. **A server clock that was ahead.** The slots that it passed stay recorded as missing. Once the
    clock is mended, each shows from its own time, without waiting for its grace period, and even if
    the job has since been paused or given another expression. Should they be taken back? That would
    also erase real ones if a clock were set back by mistake.
@@ -36,6 +25,9 @@
 - An expression has five fields with lists, ranges, steps and three-letter names, or is a shorthand
   such as `@daily`. `@reboot`, `L`, `#`, `?` and one that names only dates like 30 February are
   refused.
+- A slot has to match both day fields, so `0 0 13 * fri` is due only on Friday the 13th. Most cron
+  daemons run that line on every 13th and every Friday, so such a job is accepted with a `warning`.
+- Expressions, days, weeks and months are in UTC, whatever time zone a job's machine is in.
 - A job runs on one machine. For the same work on several, define a job for each, so that one can't
   cover for another.
 - A job has slots only from when it's defined, and none while it's paused. To retire a job, pause
@@ -58,6 +50,10 @@
   Monday. A log counts toward the day of its slot, or of its start if it has none, and "newest" goes
   by start, not by upload. The latest days go by their dates, even if a longer grace period has
   filed a newer log under an earlier one.
+- The recent days, weeks and months are the latest that have a log, not the latest on the calendar,
+  so a job that stops doesn't lose its history.
+- The three counts overlap. Each starts from the newest log, so one log can be the one that's kept
+  for its day, its week and its month.
 - A log or a new `keep` that arrives while its job is being pruned counts for the rest of that
   night. Raising the counts brings no log back.
 - A machine that uploads to another machine's job gets the same 404 as for a job that doesn't exist.
