@@ -9,6 +9,8 @@ import re
 import resource
 import signal
 import socket
+import socketserver
+import struct
 import subprocess
 import threading
 import time
@@ -83,6 +85,55 @@ def other_server(status, body=b""):
             yield f"http://127.0.0.1:{server.server_port}"
         finally:
             server.shutdown()
+
+
+@contextlib.contextmanager
+def proxy(*plans):
+    """Yields the address of a proxy to the archive, and a list of the connections that it has had.
+
+    Each plan is a function that deals with one connection, and the last one deals with the rest.
+    """
+    connections = []
+
+    class Handler(socketserver.BaseRequestHandler):
+        def handle(self):
+            plan = plans[min(len(connections), len(plans) - 1)]
+            connections.append(plan)
+            with self.request:
+                self.request.settimeout(60)
+                plan(self.request)
+
+    with socketserver.TCPServer(("127.0.0.1", 0), Handler) as server:
+        threading.Thread(target=server.serve_forever, args=[0.01]).start()
+        try:
+            yield f"http://127.0.0.1:{server.server_address[1]}", connections
+        finally:
+            server.shutdown()
+
+
+def forward(client):
+    """Passes a whole request on to the archive, and returns its reply."""
+    with client.makefile("rb") as stream:
+        head = b"".join(itertools.takewhile(bytes.strip, stream))
+        client.sendall(b"HTTP/1.1 100 Continue\r\n\r\n")
+        body = stream.read(int(re.search(rb"Content-Length: (\d+)", head)[1]))
+    head = head.replace(b"Expect: 100-continue\r\n", b"") + b"Connection: close\r\n\r\n"
+    with socket.create_connection(("127.0.0.1", int(os.environ["PORT"]))) as archive:
+        archive.sendall(head + body)
+        return b"".join(iter(lambda: archive.recv(65536), b""))
+
+
+def pass_on(client):
+    client.sendall(forward(client))
+
+
+def reset_on_close(client):
+    client.setsockopt(socket.SOL_SOCKET, socket.SO_LINGER, struct.pack("ii", 1, 0))
+
+
+def reset(client):
+    client.recv(10)
+    reset_on_close(client)
 
 
 def fill_disk():
@@ -179,6 +230,18 @@ class StoredOrPrinted(unittest.TestCase):
         script = f'"{WRAPPER}" "$(basename "$TMPDIR")" echo precious; echo precious'
         run = Run(script, PATH=f"fixed-clock:{os.environ['PATH']}").finish()
         self.assertEqual((run.stored, run.printed), ([(0, b"precious\n")], b""))
+
+
+class Retries(unittest.TestCase):
+    def test_an_upload_outlasts_two_resets(self):
+        with proxy(reset, reset, pass_on) as (url, _):
+            run = Run("echo hi; exit 3", ARCHIVE_URL=url).finish()
+        self.assertEqual((run.status, run.printed, run.stored), (3, b"", [(3, b"hi\n")]))
+
+    def test_a_log_whose_reply_was_lost_is_stored_once_and_not_printed(self):
+        with proxy(forward, pass_on) as (url, _):
+            run = Run("echo hi; exit 3", ARCHIVE_URL=url).finish()
+        self.assertEqual((run.status, run.printed, run.stored), (3, b"", [(3, b"hi\n")]))
 
 
 class Stopping(unittest.TestCase):
