@@ -1,17 +1,20 @@
 #!/usr/bin/env python3
 """Tries wrapper/archive-run against the built server. Like run.sh, it runs in an empty folder."""
 import contextlib
+import functools
 import http.server
 import itertools
 import json
 import os
 import re
 import resource
+import shutil
 import signal
 import socket
 import socketserver
 import struct
 import subprocess
+import tempfile
 import threading
 import time
 import unittest
@@ -59,6 +62,20 @@ def setUpModule():
     token = json.loads(login)["token"]
     key = call("POST", "/machines/db1/keys", {"password": PASSWORD})
     Path("key").write_text(json.loads(key)["key"])
+
+
+def with_sleep(script):
+    """Returns a PATH on which a sleep for whole seconds runs this script instead."""
+    sleep = Path(tempfile.mkdtemp(dir=".")) / "sleep"
+    real = shutil.which("sleep")
+    sleep.write_text(f'#!/bin/sh\ncase $1 in *.*) exec {real} "$1" ;; esac\n{script}\n')
+    sleep.chmod(0o755)
+    return f"{sleep.parent}:{os.environ['PATH']}"
+
+
+def without_waits():
+    """Returns a PATH on which the wrapper's waits between tries are only noted, for Run.waited."""
+    return with_sleep('echo "$1" >>"$TMPDIR.waits"')
 
 
 @contextlib.contextmanager
@@ -136,6 +153,22 @@ def reset(client):
     reset_on_close(client)
 
 
+def cut_request(client, size, end):
+    client.recv(size, socket.MSG_WAITALL)
+    end(client)
+
+
+def cut_reply(client, size, end):
+    client.sendall(forward(client)[:size])
+    end(client)
+
+
+def refuse(client, status):
+    """Replies without reading the body, and so may break the connection too."""
+    client.recv(65536)
+    client.sendall(b"HTTP/1.1 %d No\r\nContent-Length: 0\r\n\r\n" % status)
+
+
 def fill_disk():
     """Makes this process's writes to a file fail after 1,000 bytes."""
     signal.signal(signal.SIGXFSZ, signal.SIG_IGN)
@@ -173,6 +206,8 @@ class Run:
         """Waits for the wrapper, and notes what it printed and what it stored."""
         self.printed = self.process.communicate(timeout=60)[0]
         self.status = self.process.returncode
+        waits = Path(f"{self.temporary}.waits")
+        self.waited = sum(map(int, waits.read_text().split())) if waits.exists() else 0
         runs = f"/jobs/{self.job}/runs"
         self.stored = [
             (run["exit_code"], call("GET", f"{runs}/{run['started_at']}/log"))
@@ -214,7 +249,7 @@ class StoredOrPrinted(unittest.TestCase):
             self.assertIn(b"precious\n", Run("echo precious", ARCHIVE_URL=url).finish().printed)
 
     def test_the_log_is_printed_unless_the_archive_says_that_it_has_it(self):
-        # curl would spend a minute retrying 408, 429 and most of the 5xx.
+        # Retries has the statuses that are tried again.
         statuses = [200, 201, 202, 204, 301, 302, 303, 304, 307, 308, 400, 401, 404, 409, 413, 507]
         for status, body in itertools.product(statuses, [b"", b"<h1>Sign in</h1>", b"{}"]):
             with self.subTest(status=status, body=body), other_server(status, body) as url:
@@ -242,6 +277,64 @@ class Retries(unittest.TestCase):
         with proxy(forward, pass_on) as (url, _):
             run = Run("echo hi; exit 3", ARCHIVE_URL=url).finish()
         self.assertEqual((run.status, run.printed, run.stored), (3, b"", [(3, b"hi\n")]))
+
+    def test_wherever_a_connection_breaks_the_run_is_stored_once_and_nothing_is_printed(self):
+        output = b"x" * 2_000_000
+        Path("output").write_bytes(output)
+        cuts = [(cut_request, size) for size in [0, 1, 100, 5000, 1_000_000]]
+        cuts += [(cut_reply, size) for size in [*range(0, 400, 19), -1]]
+        for (cut, size), end in itertools.product(cuts, [socket.socket.close, reset_on_close]):
+            plan = functools.partial(cut, size=size, end=end)
+            with self.subTest(plan=plan), proxy(plan, pass_on) as (url, _):
+                run = Run("cat output; exit 3", ARCHIVE_URL=url, PATH=without_waits()).finish()
+                self.assertEqual((run.status, run.printed[:200]), (3, b""))
+                self.assertTrue(run.stored == [(3, output)])
+
+    def test_every_kind_of_outage_gets_one_minute_and_then_the_log_is_printed_once(self):
+        busy = [functools.partial(refuse, status=n) for n in [408, 429, 500, 502, 503, 504]]
+        for plans in [[reset], *([plan] for plan in busy), [reset, busy[4]] * 4]:
+            with self.subTest(plans=plans), proxy(*plans) as (url, connections):
+                self.check_gives_up(url)
+                self.assertEqual(len(connections), 7)
+
+        with self.subTest("a TLS handshake is reset"), proxy(reset) as (url, _):
+            self.check_gives_up(url.replace("http", "https"))
+
+        with self.subTest("nothing listens"), socket.socket() as unused:
+            unused.bind(("127.0.0.1", 0))
+            self.check_gives_up(f"http://127.0.0.1:{unused.getsockname()[1]}")
+
+    def check_gives_up(self, url):
+        run = Run("echo precious; exit 3", ARCHIVE_URL=url, PATH=without_waits()).finish()
+        self.assertEqual((run.status, run.waited, run.stored), (3, 63, []))
+        self.assertRegex(run.printed, rb"\Acurl: .*\narchive-run: couldn't .*\nprecious\n\Z")
+
+    def test_a_refusal_is_not_tried_again(self):
+        for status, breaks in itertools.product([301, 400, 401, 403, 404, 409, 413, 507], [0, 2]):
+            plans = [reset] * breaks + [functools.partial(refuse, status=status), pass_on]
+            with self.subTest(status=status, breaks=breaks), proxy(*plans) as (url, connections):
+                run = Run("echo precious", ARCHIVE_URL=url, PATH=without_waits()).finish()
+                self.assertEqual((len(connections), run.stored), (breaks + 1, []))
+                self.assertTrue(run.printed.endswith(b"\nprecious\n"), run.printed)
+
+    def test_with_a_revoked_key_the_log_is_printed_at_once(self):
+        key = json.loads(call("POST", "/machines/db1/keys", {"password": PASSWORD}))
+        Path("revoked").write_text(key["key"])
+        call("DELETE", f"/machines/db1/keys/{key['id']}")
+        run = Run("echo precious", ARCHIVE_KEY_FILE="revoked", PATH=without_waits()).finish()
+        self.assertEqual((run.waited, run.stored), (0, []))
+        self.assertRegex(run.printed, rb"(?s)401.*\nprecious\n\Z")
+
+    def test_each_try_sends_the_same_log_though_a_daemon_goes_on_writing(self):
+        os.mkfifo("tried")
+
+        def lose_reply(client):
+            forward(client)
+            Path("tried").write_text("\n")
+
+        with proxy(lose_reply, pass_on) as (url, _):
+            run = Run("echo started; (read line <tried; echo late) &", ARCHIVE_URL=url).finish()
+        self.assertEqual((run.printed, run.stored), (b"", [(0, b"started\n")]))
 
 
 class Stopping(unittest.TestCase):
@@ -279,6 +372,21 @@ class Stopping(unittest.TestCase):
                     os.killpg(run.process.pid, number)
                     self.assertTrue(run.finish().printed.endswith(b"\nprecious\n"), run.printed)
                     self.assertEqual(run.status, 3)
+
+    def test_a_signal_between_tries_ends_them_only_if_it_goes_to_the_group(self):
+        path = with_sleep(': >"$TMPDIR/waiting"; until [ -e "$TMPDIR/go" ]; do sleep 0.01; done')
+        for number, send in itertools.product(STOP_SIGNALS, [os.killpg, os.kill]):
+            with self.subTest(signal=number.name, send=send), proxy(reset, pass_on) as (url, _):
+                run = Run("echo precious; exit 3", ARCHIVE_URL=url, PATH=path)
+                wait_for_file(run.temporary / "waiting")
+                send(run.process.pid, number)
+                (run.temporary / "go").touch()
+                self.assertEqual(run.finish().status, 3)
+                if send is os.killpg:
+                    self.assertTrue(run.printed.endswith(b"\nprecious\n"), run.printed)
+                    self.assertEqual(run.stored, [])
+                else:
+                    self.assertEqual((run.printed, run.stored), (b"", [(3, b"precious\n")]))
 
 
 class TemporaryFiles(unittest.TestCase):
