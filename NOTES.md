@@ -20,6 +20,7 @@
 5. A job's newest log is never deleted.
 6. A run that was accepted stays in the history, even after its log is pruned.
 7. Only a job's own machine can upload its runs, and only the team's people can read them.
+8. However often an upload is tried, it makes at most one run.
 
 ## Other rules
 - An expression has five fields with lists, ranges, steps and three-letter names, or is a shorthand
@@ -65,8 +66,9 @@
   who can't remove them, and should revoke the keys that they made.
 - The limits are 256 MiB for a log, 64 GiB and 100,000 kept logs for a job, 10,000 for each count in
   `keep`, and 10,000 jobs. A run whose log is refused isn't recorded, so its slot goes missing.
-- The wrapper retries for about a minute if the service is down or busy, but not if the connection
-  breaks during an upload. It then prints the log, and the slot goes missing.
+- The wrapper retries for about a minute if the service is down or busy, or the connection breaks,
+  and says nothing if a try succeeds. After that, or at once on a refusal such as 401, 404 or 409,
+  it prints the log, and the slot goes missing.
 - HUP, INT or TERM doesn't end the wrapper, which waits for its job and uploads the log. To stop a
   job, signal the job or its process group, as `timeout` does.
 - If a job leaves a process running that has its output open, the log is uploaded five seconds after

@@ -50,19 +50,57 @@ if [ "$archive_waits" -lt 50 ] && ! wait "$archive_copier"; then
   echo "archive-run: this log of $archive_job is cut short, since its disk couldn't hold it" >&2
 fi
 
-# The settings are read only now, so that a mistake in them doesn't keep the job from running. The
-# key goes through a pipe, since other users can see a command's arguments.
+# Tries the upload once, and sets archive_outcome to stored, unavailable, refused or stranger.
+try_upload() {
+  # The key goes through a pipe, since other users can see a command's arguments. With its length
+  # given, a log that's cut off on the way can't pass for a whole one.
+  archive_curl_status=0
+  archive_reply=$(printf 'Authorization: Bearer %s\n' "$archive_key" | {
+    head -c "$archive_size" 2>/dev/null |
+      curl --silent --show-error --fail --max-time 3600 --header @/dev/fd/3 \
+        --header "Content-Length: $archive_size" --header Transfer-Encoding: --upload-file - \
+        --dump-header - --write-out '\n%{http_code}' \
+        "$ARCHIVE_URL/jobs/$archive_job/runs/$archive_started_at?exit_code=$archive_status" 2>&1
+  } 3<&0 <"$archive_log") || archive_curl_status=$?
+
+  archive_http_status=${archive_reply##*[!0-9]}
+  case $archive_curl_status/$archive_http_status in
+    */408 | */429 | */50[0234]) archive_outcome=unavailable ;;
+    0/*)
+      # curl also succeeds on a redirect, on a page from some other server, and on a reply that's
+      # cut off before the blank line that ends its headers.
+      case ${archive_reply#*" $archive_http_status"} in
+        *'"log_sha256"'*) archive_outcome=stored ;;
+        *"$(printf '\r\n\r')"*) archive_outcome=stranger ;;
+        *) archive_outcome=unavailable ;;
+      esac
+      ;;
+    */[345]??) archive_outcome=refused ;;
+    # These are curl's codes for a connection that couldn't be made, timed out or broke.
+    [5-8]/* | 1[68]/* | 28/* | 35/* | 5[256]/* | 65/* | 9[27]/*) archive_outcome=unavailable ;;
+    *) archive_outcome=refused ;;
+  esac
+}
+
+# The settings are read only now, so that a mistake in them doesn't keep the job from running.
 upload() {
   archive_key=$(cat "$ARCHIVE_KEY_FILE") || return
-  archive_reply=$(printf 'Authorization: Bearer %s\n' "$archive_key" |
-    curl --silent --show-error --fail --retry 6 --retry-connrefused --max-time 3600 \
-      --header @- --upload-file "$archive_log" \
-      "$ARCHIVE_URL/jobs/$archive_job/runs/$archive_started_at?exit_code=$archive_status") ||
-    return
 
-  # curl also succeeds on a redirect, or on a page from some other server.
-  case $archive_reply in *'"log_sha256"'*) return 0 ;; esac
-  echo "archive-run: the reply isn't the archive's, so check ARCHIVE_URL" >&2
+  # A daemon may still be adding to the log, and the archive only takes a repeat of the same bytes.
+  archive_size=$(wc -c <"$archive_log") || return
+
+  # curl's own --retry doesn't cover a broken connection before version 7.71.
+  try_upload
+  for archive_delay in 1 2 4 8 16 32; do
+    [ "$archive_outcome" = unavailable ] && sleep "$archive_delay" || break
+    try_upload
+  done
+
+  case $archive_outcome in
+    stored) return 0 ;;
+    stranger) echo "archive-run: the reply isn't the archive's, so check ARCHIVE_URL" >&2 ;;
+    *) printf '%s\n' "$archive_reply" | sed -n 's/.*curl: /curl: /p' >&2 ;;
+  esac
   return 1
 }
 
