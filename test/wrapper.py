@@ -337,6 +337,16 @@ class Retries(unittest.TestCase):
         self.assertEqual((run.printed, run.stored), (b"", [(0, b"started\n")]))
 
 
+class LongLogs(unittest.TestCase):
+    def test_a_log_one_byte_over_the_limit_is_shortened(self):
+        run = Run("head -c 268435457 /dev/zero; exit 3").finish()
+        log = bytes(104_857_600) + b"\narchive-run: 58720257 bytes left out\n" + bytes(104_857_600)
+        self.assertEqual([(status, len(log)) for status, log in run.stored], [(3, 209_715_238)])
+        self.assertTrue(run.stored == [(3, log)])
+        self.assertRegex(run.printed, rb"\Aarchive-run: .* shortened.*\n\Z")
+        self.assertEqual(run.status, 3)
+
+
 class Stopping(unittest.TestCase):
     def test_a_job_that_is_stopped_with_its_wrapper_has_its_log_stored(self):
         run = Run('echo stuck; touch "$TMPDIR/ready"; exec sleep 30')
