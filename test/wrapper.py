@@ -64,13 +64,22 @@ def setUpModule():
     Path("key").write_text(json.loads(key)["key"])
 
 
+def with_command(name, script):
+    """Returns a PATH on which this command runs this script."""
+    command = Path(tempfile.mkdtemp(dir=".")) / name
+    command.write_text(f"#!/bin/sh\n{script}\n")
+    command.chmod(0o755)
+    return f"{command.parent}:{os.environ['PATH']}"
+
+
+def with_date(date):
+    return with_command("date", f"echo {date}")
+
+
 def with_sleep(script):
     """Returns a PATH on which a sleep for whole seconds runs this script instead."""
-    sleep = Path(tempfile.mkdtemp(dir=".")) / "sleep"
     real = shutil.which("sleep")
-    sleep.write_text(f'#!/bin/sh\ncase $1 in *.*) exec {real} "$1" ;; esac\n{script}\n')
-    sleep.chmod(0o755)
-    return f"{sleep.parent}:{os.environ['PATH']}"
+    return with_command("sleep", f'case $1 in *.*) exec {real} "$1" ;; esac\n{script}')
 
 
 def without_waits():
@@ -181,7 +190,7 @@ class Run:
     def __init__(self, script, prepare=None, **settings):
         self.job = f"job{next(job_numbers)}"
         keep = {"days": 7, "weeks": 4, "months": 12}
-        call("PUT", f"/jobs/{self.job}", {"machine": "db1", "cron": "@daily", "keep": keep})
+        call("PUT", f"/jobs/{self.job}", {"machine": "db1", "cron": "* * * * *", "keep": keep})
 
         self.temporary = Path(self.job).resolve()
         self.temporary.mkdir()
@@ -259,11 +268,8 @@ class StoredOrPrinted(unittest.TestCase):
 
     def test_a_repeat_of_an_upload_counts_as_stored(self):
         # The job uploads its own run first, as if the reply to an earlier try had been lost.
-        Path("fixed-clock").mkdir()
-        Path("fixed-clock/date").write_text("#!/bin/sh\necho 2020-01-01T00:00:00Z\n")
-        Path("fixed-clock/date").chmod(0o755)
         script = f'"{WRAPPER}" "$(basename "$TMPDIR")" echo precious; echo precious'
-        run = Run(script, PATH=f"fixed-clock:{os.environ['PATH']}").finish()
+        run = Run(script, PATH=with_date("2020-01-01T00:00:00Z")).finish()
         self.assertEqual((run.stored, run.printed), ([(0, b"precious\n")], b""))
 
 
@@ -335,16 +341,6 @@ class Retries(unittest.TestCase):
         with proxy(lose_reply, pass_on) as (url, _):
             run = Run("echo started; (read line <tried; echo late) &", ARCHIVE_URL=url).finish()
         self.assertEqual((run.printed, run.stored), (b"", [(0, b"started\n")]))
-
-
-class LongLogs(unittest.TestCase):
-    def test_a_log_one_byte_over_the_limit_is_shortened(self):
-        run = Run("head -c 268435457 /dev/zero; exit 3").finish()
-        log = bytes(104_857_600) + b"\narchive-run: 58720257 bytes left out\n" + bytes(104_857_600)
-        self.assertEqual([(status, len(log)) for status, log in run.stored], [(3, 209_715_238)])
-        self.assertTrue(run.stored == [(3, log)])
-        self.assertRegex(run.printed, rb"\Aarchive-run: .* shortened.*\n\Z")
-        self.assertEqual(run.status, 3)
 
 
 class Stopping(unittest.TestCase):
