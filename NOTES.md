@@ -1,10 +1,7 @@
 # Notes
 
 ## Open questions about the spec
-1. **A log that's too large.** A run whose log is over 256 MiB, or over its job's 64 GiB, isn't
-   recorded, so its slot is reported missing though the job ran. Should the run be recorded with
-   part of its log?
-2. **A server clock that was ahead.** The slots that it passed stay recorded as missing. Once the
+1. **A server clock that was ahead.** The slots that it passed stay recorded as missing. Once the
    clock is mended, each shows from its own time, without waiting for its grace period, and even if
    the job has since been paused or given another expression. Should they be taken back? That would
    also erase real ones if a clock were set back by mistake.
@@ -21,6 +18,8 @@
 6. A run that was accepted stays in the history, even after its log is pruned.
 7. Only a job's own machine can upload its runs, and only the team's people can read them.
 8. However often an upload is tried, it makes at most one run.
+9. Output of up to 256 MiB is stored byte for byte or printed, and a longer log says how much was
+   left out.
 
 ## Other rules
 - An expression has five fields with lists, ranges, steps and three-letter names, or is a shorthand
@@ -69,6 +68,9 @@
 - The wrapper retries for about a minute if the service is down or busy, or the connection breaks,
   and says nothing if a try succeeds. After that, or at once on a refusal such as 401, 404 or 409,
   it prints the log, and the slot goes missing.
+- Of output over 256 MiB, the wrapper uploads the first 100 MiB, a newline, the line
+  `archive-run: N bytes left out`, and the last 100 MiB. It prints one line to say so, and if the
+  upload fails, it prints that shortened log.
 - HUP, INT or TERM doesn't end the wrapper, which waits for its job and uploads the log. To stop a
   job, signal the job or its process group, as `timeout` does.
 - If a job leaves a process running that has its output open, the log is uploaded five seconds after

@@ -25,8 +25,9 @@ a key for the machine that runs it:
 
 On that machine, set the two `ARCHIVE_` variables in the crontab, and put wrapper/archive-run and
 the job's name before its command. It runs one command, so put a pipeline in `sh -c '…'`. It needs
-only curl and the usual Unix tools, and prints any log that it can't upload, for cron to mail. To
-try it by hand:
+only curl, /dev/fd and the usual Unix tools, and prints any log that it can't upload, for cron to
+mail. Of a log over 256 MiB, it keeps the first and last 100 MiB. A job with no room left (64 GiB or
+100,000 kept logs) still has its runs refused, so their slots go missing. To try it by hand:
 
     wrapper/archive-run backup echo "all done"
     started_at=$(api /jobs/backup/logs | sed 's/.*"started_at":"\([^"]*\)".*/\1/')
@@ -100,7 +101,8 @@ the server's clock.
 **Only tested:**
 - Reading requests and writing replies, including the lists of runs, logs and missing slots,
   `overdue` and downloads.
-- That the wrapper stores or prints all that a job writes. Its tests need python3.
+- That the wrapper stores or prints all that a job writes, or both ends of a log over 256 MiB, and
+  that it retries when a connection breaks. Its tests need python3.
 - That a removed person loses access, and that the latest admin can remove the earlier ones.
 - That no reply tells another machine or a stranger that a job or a run exists.
 - That accepted runs and midnight's work survive crashes, power failures, and a full or failing

@@ -5,6 +5,8 @@ import json
 import os
 import random
 import re
+import resource
+import signal
 import time
 import unittest
 from pathlib import Path
@@ -47,6 +49,17 @@ class LongLogs(unittest.TestCase):
                 run = Run(f"head -c {size} long\n{after}\nexit 3", **settings).finish()
                 self.check_log(re.split(rb"couldn't upload .*\n", run.printed, maxsplit=1)[1], size)
                 self.assertEqual((run.status, run.stored), (3, []))
+
+    def test_a_job_that_fills_the_disk_has_the_ends_of_what_fit_stored(self):
+        def fill_disk():
+            signal.signal(signal.SIGXFSZ, signal.SIG_IGN)
+            resource.setrlimit(resource.RLIMIT_FSIZE, (280 * MIB, 280 * MIB))
+            os.dup2(os.open("/dev/full", os.O_WRONLY), 2)
+
+        run = Run("cat long; exit 3", prepare=fill_disk).finish()
+        [(status, log)] = run.stored
+        self.check_log(log, 280 * MIB)
+        self.assertEqual((status, run.status), (3, 3))
 
     def test_a_retry_sends_the_same_ends_though_a_daemon_goes_on_writing(self):
         os.mkfifo("tried-long")

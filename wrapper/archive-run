@@ -6,10 +6,17 @@
 # If the upload fails, the log is printed instead, so that cron mails it.
 set -e
 
+# The archive takes a log of up to 256 MiB. Of a longer one, it gets 100 MiB from each end.
+archive_max_bytes=268435456
+archive_end_bytes=104857600
+
 if [ $# -lt 2 ]; then
   echo "usage: archive-run JOB COMMAND [ARGUMENT...]" >&2
   exit 2
 fi
+
+# The wrapper's own output may go to a disk that the job has filled, which mustn't stop the upload.
+warn() { echo "archive-run: $1" >&2 || true; }
 
 # The job would see a change to any variable that it inherits, so these all have a prefix.
 archive_job=$1
@@ -22,7 +29,8 @@ if ! mkfifo "$archive_folder/output" || ! touch "$archive_log"; then
   exec "$@"
 fi
 
-exec 8<"$archive_log"  # The log can still be printed from here if the job removes it.
+# The log can still be measured and printed from these if the job removes it.
+exec 7<"$archive_log" 8<"$archive_log"
 trap 'rm -rf "$archive_folder"' EXIT
 
 # A signal to the process group ends the job or curl, and the wrapper stays to deal with the log.
@@ -37,7 +45,7 @@ trap : HUP INT TERM
 archive_copier=$!
 
 archive_status=0
-("$@") >"$archive_folder/output" 2>&1 8<&- || archive_status=$?
+("$@") >"$archive_folder/output" 2>&1 7<&- 8<&- || archive_status=$?
 
 # A daemon that the job started may hold the pipe open for good, so wait for five seconds at most.
 archive_waits=0
@@ -47,8 +55,34 @@ while kill -0 "$archive_copier" 2>/dev/null && [ "$archive_waits" -lt 50 ]; do
 done
 
 if [ "$archive_waits" -lt 50 ] && ! wait "$archive_copier"; then
-  echo "archive-run: this log of $archive_job is cut short, since its disk couldn't hold it" >&2
+  warn "this log of $archive_job is cut short, since its disk couldn't hold it"
 fi
+
+# A daemon may still be adding to the log, and the archive only takes a repeat of the same bytes. So
+# the log ends here. A signal mustn't stop wc, or the log would be lost.
+trap '' HUP INT TERM
+archive_size=$(($(wc -c <&7)))
+trap : HUP INT TERM
+
+archive_left_out=0
+if [ "$archive_size" -gt "$archive_max_bytes" ]; then
+  archive_left_out=$((archive_size - 2 * archive_end_bytes))
+  archive_note="archive-run: $archive_left_out bytes left out"
+  archive_size=$((2 * archive_end_bytes + ${#archive_note} + 2))
+  warn "this log of $archive_job is shortened, since it's over 256 MiB"
+fi
+
+# Copies the log from its file, leaving out the middle of a long one. It makes no second file, since
+# a runaway job may have filled the disk.
+copy_log() {
+  if [ "$archive_left_out" -gt 0 ]; then
+    head -c "$archive_end_bytes" &&
+      printf '\n%s\n' "$archive_note" &&
+      tail -c "+$((archive_left_out + 1))" | head -c "$archive_end_bytes"
+  elif [ "$archive_size" -gt 0 ]; then
+    head -c "$archive_size"
+  fi
+}
 
 # Tries the upload once, and sets archive_outcome to stored, unavailable, refused or stranger.
 try_upload() {
@@ -56,7 +90,7 @@ try_upload() {
   # given, a log that's cut off on the way can't pass for a whole one.
   archive_curl_status=0
   archive_reply=$(printf 'Authorization: Bearer %s\n' "$archive_key" | {
-    head -c "$archive_size" 2>/dev/null |
+    copy_log 2>/dev/null |
       curl --silent --show-error --fail --max-time 3600 --header @/dev/fd/3 \
         --header "Content-Length: $archive_size" --header Transfer-Encoding: --upload-file - \
         --dump-header - --write-out '\n%{http_code}' \
@@ -86,9 +120,6 @@ try_upload() {
 upload() {
   archive_key=$(cat "$ARCHIVE_KEY_FILE") || return
 
-  # A daemon may still be adding to the log, and the archive only takes a repeat of the same bytes.
-  archive_size=$(wc -c <"$archive_log") || return
-
   # curl's own --retry doesn't cover a broken connection before version 7.71.
   try_upload
   for archive_delay in 1 2 4 8 16 32; do
@@ -98,15 +129,15 @@ upload() {
 
   case $archive_outcome in
     stored) return 0 ;;
-    stranger) echo "archive-run: the reply isn't the archive's, so check ARCHIVE_URL" >&2 ;;
+    stranger) warn "the reply isn't the archive's, so check ARCHIVE_URL" ;;
     *) printf '%s\n' "$archive_reply" | sed -n 's/.*curl: /curl: /p' >&2 ;;
   esac
   return 1
 }
 
 if ! upload; then
-  echo "archive-run: couldn't upload this log of $archive_job, from $archive_started_at:" >&2
-  cat <&8 >&2
+  warn "couldn't upload this log of $archive_job, from $archive_started_at:"
+  copy_log <&8 >&2
 fi
 
 exit "$archive_status"
