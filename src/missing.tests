@@ -260,3 +260,58 @@ test "a window that begins in the future has no missing slots" with scenarios {
       .is_empty()
   })
 }
+
+// Both lists have just these slots, and the job is overdue if there are any.
+fn expect_missed(person: TestClient, slots: [Text]) {
+  expect missing_at(person) == slots and missing_at(person, "/missing") == slots
+  expect person.get("/jobs/backup").json_at("overdue") == "{not slots.is_empty()}"
+}
+
+fn jump_ahead_and_back() {
+  skip_to("03-01T15:30:00")
+  skip_to("03-01T09:30:00")
+}
+
+test "a slot waits for its grace period, though the clock was once past that" with scenarios {
+  with_job("@hourly", (admin, db1) => {
+    jump_ahead_and_back()
+    skip_to("03-01T10:01:00")
+    expect_missed(admin, [])
+    skip_to("03-01T10:11:00")
+    expect_missed(admin, ["03-01T10:00"])
+    _ = send_log(db1, "03-01T10:00:02")
+    expect_missed(admin, [])
+  })
+}
+
+test "a paused job misses nothing, though the clock was once ahead" with scenarios {
+  with_job("@hourly", (admin, _) => {
+    jump_ahead_and_back()
+    _ = admin.put("/jobs/backup", job_json("@hourly", paused: true))
+    for time in ["03-01T12:30:00", "03-01T16:30:00"] {
+      skip_to(time)
+      expect_missed(admin, [])
+    }
+  })
+}
+
+test "a changed job misses only its new slots, though the clock was once ahead" with scenarios {
+  with_job("@hourly", (admin, _) => {
+    jump_ahead_and_back()
+    _ = admin.put("/jobs/backup", job_json("15 11 * * *"))
+    skip_to("03-01T12:30:00")
+    expect_missed(admin, ["03-01T11:15"])
+  })
+}
+
+test "missed slots are listed again once a clock that was set back is corrected" with scenarios {
+  with_job("@hourly", (admin, _) => {
+    skip_to("03-01T11:30:00")
+    skip_to("03-01T09:30:00")
+    expect_missed(admin, [])
+    skip_to("03-01T11:35:00")
+    expect_missed(admin, ["03-01T11:00", "03-01T10:00"])
+    _ = admin.put("/jobs/backup", job_json("@hourly", grace: 3h))
+    expect_missed(admin, ["03-01T11:00", "03-01T10:00"])
+  })
+}
