@@ -217,40 +217,86 @@ test "a slot that hasn't come isn't missing, though the clock was once past it" 
   })
 }
 
-type Hour = Int where 10 <= it <= 16
-data Visit { hour: Hour, is_past_grace: Bool, uploads: Bool }
+type Hour = Int where 9 <= it <= 16
 
-test "wherever the clock goes, just the missed slots that have come are reported" (
-  visits: [Visit; 5],
+table Past | minutes: Int {
+  just     | 1
+  a_little | 5
+  well     | 30
+}
+
+table Grace | minutes: Int {
+  usual     | 10
+  short     | 2
+  long      | 180
+}
+
+type Action = look | upload | follow(Plan) | pause | allow(Grace)
+data Visit { hour: Hour, past: Past, action: Action }
+
+// The model counts minutes from midnight, and never records a slot as missing. All that it
+// remembers is which slots were listed when a grace period was made longer, and when that was.
+test "wherever the clock goes, just the slots that are past their grace with no run are reported" (
+  visits: [Visit; 7],
 ) with scenarios {
+  set_time_limit(120s)
   with_job("@hourly", (admin, db1) => {
-    var passed = Set<Int>(), filled = Set<Int>()
-    for visit in visits {
-      skip_to("03-01T{visit.hour}:{if visit.is_past_grace { "30" } else { "05" }}:00")
-      for hour in 10..=visit.hour {
-        if hour < visit.hour or visit.is_past_grace { passed.add(hour) }
-      }
+    var plan = Plan.hourly, is_paused = false, grace = Grace.usual.minutes
+    var slots = slots_after(9 * 60, plan), hours_run = Set<Int>(), filled = Set<Int>()
+    var held = List<(Int, Int)>()
+    for i, visit in visits {
+      // The seconds grow, so that a later visit to the same minute is at a later time.
+      now = visit.hour * 60 + visit.past.minutes
+      skip_to("{minute_text(now)}:{(8 * i).zero_pad(2)}")
+      match visit.action {
+        :look => {}
+        :upload => if not hours_run.has(visit.hour) {
+          start = visit.hour * 60
+          expect send_log(db1, "{minute_text(start)}:01").status() == 201
+          hours_run.add(visit.hour)
+          if slots.last_where(slot => 0 <= start - slot < grace) is some(slot) { filled.add(slot) }
+        }
+        :follow(next) => (plan, is_paused) = (next, false)
+        :pause => is_paused = true
+        :allow(next) => {
+          if next.minutes > grace {
+            held.extend(slots.filter(slot => slot + grace <= now).map(slot => (slot, now)))
+          }
 
-      if visit.uploads {
-        _ = send_log(db1, "03-01T{visit.hour}:00:01")
-        filled.add(visit.hour)
-      }
-
-      var expected = List<Text>(), is_behind = false
-      for hour in 10..=visit.hour {
-        if filled.has(hour) {
-          is_behind = false
-        } else if passed.has(hour) {
-          expected.insert(0, "03-01T{hour}:00")
-          is_behind = true
+          grace = next.minutes
         }
       }
 
+      if visit.action is not :look | :upload {
+        _ = admin.put("/jobs/backup", job_json(plan.cron, paused: is_paused, grace: 1m * grace))
+        held.retain(((_, since)) => since <= now)
+        slots.retain(slot => slot <= now)
+        if not is_paused { slots.extend(slots_after(now, plan)) }
+        wait(2s)
+      }
+
+      missed = slots.filter(slot => {
+        not filled.has(slot)
+          and (slot + grace <= now or held.any(((it, since)) => it == slot and since <= now))
+      })
+
+      expected = missed.reversed().map(minute_text)
       expect missing_at(admin) == expected and missing_at(admin, "/missing") == expected
+      is_behind = missed.last() is some(last) and not filled.any(slot => last < slot <= now)
       expect admin.get("/jobs/backup").json_at("overdue") == "{is_behind}"
       expect admin.get("/jobs").json_at("jobs.0.overdue") == "{is_behind}"
     }
   })
+}
+
+fn slots_after(now: Int, plan: Plan) -> List<Int> {
+  List
+    .filled_by(17 * 60, minute => minute)
+    .filter(minute => minute > now and minute % plan.every_minutes == 0)
+}
+
+fn minute_text(minute: Int) -> Text {
+  "03-01T{(minute / 60).zero_pad(2)}:{(minute % 60).zero_pad(2)}"
 }
 
 test "a window that begins in the future has no missing slots" with scenarios {
