@@ -1,17 +1,14 @@
 # Notes
 
 ## Open questions about the spec
-1. **A server clock that was ahead.** The slots that it passed stay recorded as missing. Once the
-   clock is mended, each shows from its own time, without waiting for its grace period, and even if
-   the job has since been paused or given another expression. Should they be taken back? That would
-   also erase real ones if a clock were set back by mistake.
+None.
 
 ## Rules that must always hold
 1. The next slot after a moment is strictly later than it and matches every field of the
    expression, and no slot is skipped.
 2. A run fills at most one slot, and a slot that was filled stays filled.
-3. A slot is reported missing only after its grace period has passed with no run matched to it, and
-   every such slot is reported.
+3. A slot is reported missing only if it's in its job's schedule and its grace period has passed
+   with no run, and every such slot is reported.
 4. Pruning keeps exactly the newest log of each retained day, week and month, up to the job's
    counts.
 5. A job's newest log is never deleted.
@@ -40,9 +37,9 @@
   missing.
 - A new grace period applies to the slots that are still waiting, and to later uploads. It doesn't
   take back a slot that's already missing.
-- Grace periods go by the server's clock. If that's set back, a slot that was reported missing is
-  left out until its time comes again, and is then missing until it's filled. A job that's defined
-  again gets its slots from the new time on.
+- The missing lists and `overdue` go by the server's clock as it now reads, wherever it has been. If
+  it's set back, a missing slot is left out until its grace period is over again. README.md has the
+  limit for a job that's saved while the clock is wrong.
 - A run is identified by its job and its start. The same log and exit code again get 200, and
   different ones get 409. A start before 1970, or over five minutes ahead of the server, gets 400.
 - A run that exits with an error fills its slot, and is kept or pruned like any other.

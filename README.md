@@ -52,6 +52,17 @@ mail. Of a log over 256 MiB, it keeps the first and last 100 MiB. A job with no 
 Times are in RFC 3339. Runs and slots are listed newest first. Each list but that of keys takes
 `?limit=` (100, up to 1,000), and has a `next` to pass as `?cursor=`. NOTES.md has the finer rules.
 
+## If the server's clock is wrong
+Once the clock is corrected, so are the missing lists and `overdue`. The limit is that the service
+can't tell which time was right, so **saving a job counts from the time that the clock then shows,**
+and replaces whatever the job had after that time.
+- If you save a job while the clock is ahead, it keeps its old slots (or none, if it's new) until
+  that time really comes. If you made its grace period longer, the slots that were past the old one
+  at that time count as past it from then on. Save the job again once the clock is right.
+- If you save a job while the clock is behind, its slots and grace period from that time on are the
+  new ones. So a pause or a new expression can drop slots that were really missed, and a longer
+  grace period can hold them back.
+
 ## What's proved, and what isn't
 The proofs take the word of Stet's libraries for the store and the calendar, and times are those of
 the server's clock.
@@ -74,6 +85,11 @@ the server's clock.
   there is one. It fills no other, and a filled slot stays filled.
 - A slot is recorded as missing only if it's in the job's schedule, its grace period is over and no
   run has filled it.
+- Whatever the clock has done, a recorded slot passes the lists' filter exactly when it's in its
+  job's schedule and its grace period is over, and a job is only overdue if it has such a slot. That
+  the routes use these, with the server's time, is only tested.
+- When a job is saved, a grace period that's over stays so, and any other lasts as long as the new
+  definition says.
 - A job's next check is due by the time that an unchecked slot's grace period ends, and it then
   moves on, passing over no slot. Starting from an empty store, every slot that counts as checked is
   recorded as filled or missing. That the check runs when it's due is only tested.
@@ -108,5 +124,5 @@ the server's clock.
 - That accepted runs and midnight's work survive crashes, power failures, and a full or failing
   disk. `stet test --thorough` tries every single fault that the simulator has for those scenes.
 
-Missing slots and pruning are also compared with plain models, with late uploads, and with grace
-periods and counts that change along the way.
+Missing slots and pruning are also compared with plain models, with late uploads, with grace
+periods and counts that change along the way, and for missing slots, with a clock that jumps.

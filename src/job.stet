@@ -25,11 +25,15 @@ pub data Definition {
   is_paused: Bool,
 }
 
+// A time at which the grace period was made longer, and what it had been until then.
+data Extension { at: Moment, earlier_grace: Duration }
+
 pub type Job {
   pub readonly definition: Definition,
   pub readonly schedule: Schedule,
   // Every slot up to this time is recorded as filled or missing.
   pub readonly checked_through: Moment,
+  extensions: List<Extension> = [],
 }
 
 pub Job is store.Row
@@ -42,6 +46,10 @@ pub fn Job.new(definition: Definition, now: Moment) -> Job {
   claim result.definition == definition and result.checked_through == now
   claim every moment: Moment {
     result.schedule.has_slot(moment) == (moment > now and definition.is_due(moment))
+  }
+
+  claim every slot: Moment, time: Moment {
+    result.is_past_grace(slot, time) == (slot + result.grace() <= time)
   }
 
   var schedule = Schedule()
@@ -63,15 +71,38 @@ pub fn Job.redefine(edit self, definition: Definition, now: Moment) {
     }
   }
 
+  // A grace period that's over stays so, and any other lasts as long as the new definition says.
+  claim every slot: Moment, time: Moment {
+    if time >= now {
+      @is_past_grace(slot, time) == ((old self).is_past_grace(slot, now) or slot + @grace() <= time)
+    }
+  }
+
+  @extensions.retain(extension => extension.at <= now)  // The clock may have been set back.
+  if definition.grace_seconds > @definition.grace_seconds {
+    @extensions.push(Extension { at: now, earlier_grace: @grace() })
+  }
+
   if definition.is_paused { @schedule.stop(now) } else { @schedule.follow(definition.cron, now) }
   @definition = definition
-  @checked_through = min(@checked_through, now)  // The clock may have been set back.
+  @checked_through = min(@checked_through, now)
 }
 
 pub fn Job.grace(self) -> Duration {
   claim result.micros() == @definition.grace_seconds * 1_000_000
 
   Duration.from_seconds(@definition.grace_seconds)
+}
+
+// Whether this slot's grace period is over at `now`, or was when it was made longer.
+pub fn Job.is_past_grace(self, slot: Moment, now: Moment) -> Bool {
+  slot + @grace() <= now
+    or @extensions.any(extension => slot + extension.earlier_grace <= extension.at <= now)
+}
+
+// Whether a run should have arrived by now for a slot at this time.
+pub fn Job.is_owed(self, slot: Moment, now: Moment) -> Bool {
+  @is_past_grace(slot, now) and @schedule.has_slot(slot)
 }
 
 // When the grace period of the first unchecked slot ends.
@@ -87,7 +118,7 @@ pub fn Job.next_check(self) -> Moment? {
 
 // Returns the first unchecked slot and marks it as checked, if its grace period is over.
 pub fn Job.take_slot_to_check(edit self, now: Moment) -> Moment? {
-  claim identical(@definition, old @definition) and identical(@schedule, old @schedule)
+  claim identical(self, Job { ..old self, checked_through: @checked_through })
   claim @checked_through == (result else old @checked_through)
   claim if result is some(slot) {
     @schedule.has_slot(slot) and slot > old @checked_through and slot + @grace() <= now

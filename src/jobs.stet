@@ -43,7 +43,7 @@ fn view(state: State, name: Str, job: Job, now: Moment) -> JobView {
     keep: definition.keep,
     paused: definition.is_paused,
     next_slot: job.schedule.next(now),
-    overdue: missing.is_overdue(state, name, now),
+    overdue: missing.is_overdue(state, name, job, now),
     warning: if definition.cron.restricts_both_days { both_days_warning } else { none },
   }
 }

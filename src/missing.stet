@@ -4,7 +4,7 @@ import server/http { Request, SignedIn }
 import server/jobs
 import server/saved_state { Tx }
 import server/verbs { Verbs }
-import ./job { Name }
+import ./job { Job, Name }
 import ./paging { Paging }
 import ./state { database, SlotKey, State }
 
@@ -63,13 +63,36 @@ pub fn check_slots(edit state: State, edit tx: Tx, name: Str) {
   state.jobs.put(name, job)
 }
 
-// Whether the job has missed a slot, and filled none since. This and the lists stop at `now`, since
-// later slots are recorded as missing if the clock was once ahead.
-pub fn is_overdue(state: State, name: Str, now: Moment) -> Bool {
-  state.slots.all().under(name).through((name, now)).reversed().limit(1).values() is [:missing]
+// Whether the job has missed a slot, and filled none since.
+pub fn is_overdue(state: State, name: Str, job: Job, now: Moment) -> Bool {
+  claim if result {
+    any slot: Moment {
+      state.slots.row((name, slot)) is some(:missing)
+        and job.schedule.has_slot(slot)
+        and job.is_past_grace(slot, now)
+    }
+  }
+
+  for row in state.slots.all().under(name).through((name, now)).reversed() {
+    if row.value() is :filled(_) { return false }
+    if job.is_owed(row.key().1, now) { return true }
+  }
+
+  false
 }
 
 data MissingSlot is Json { job: Text, slot: Moment }
+
+// A slot's row stays `:missing` if the clock is set back, since the service can't tell which time
+// was right. So each is judged again, by the job and the clock as they are now.
+fn report(state: State, key: SlotKey, now: Moment) -> MissingSlot? {
+  claim (result is not none) == state.is_owed(key, now)
+  claim if result is some(listed) { (listed.job, listed.slot) == key }
+
+  (name, slot) = key
+  is_owed = state.jobs.read(name, job => job.is_owed(slot, now)) else panic("a slot has a job")
+  if is_owed { MissingSlot { job: name, slot } } else { none }
+}
 
 data MissingPage { missing: List<MissingSlot>, next: Text? }
 MissingPage is Json { writes_null = true }
@@ -81,7 +104,7 @@ fn list_all(_: SignedIn<Text>, request: Request, window: Window, paging: Paging)
   now = Clock.now()
   database.read(request, state => {
     slots = state.slots.all_by(it => it.missing_by_time).from(window.since).through(now).reversed()
-    page = slots.page(paging.cursor, paging.limit, ((job, slot), _) => MissingSlot { job, slot })
+    page = slots.page(paging.cursor, paging.limit, (key, _) => report(state, key, now))
     MissingPage { missing: page.items, next: page.next }
   })
 }
@@ -102,7 +125,7 @@ fn list_for_job(
       .from((name, window.since))
       .through((name, now))
       .reversed()
-    page = slots.page(paging.cursor, paging.limit, ((job, slot), _) => MissingSlot { job, slot })
+    page = slots.page(paging.cursor, paging.limit, (key, _) => report(state, key, now))
     MissingPage { missing: page.items, next: page.next }
   })
 }

@@ -4,7 +4,7 @@ import server/attachments
 import server/saved_state
 import server/scenarios { TestClient, becomes_true, kill, move_clock, start, wait }
 import ./cron { at, valid }
-import ./job { Definition, Job }
+import ./job { Definition }
 import ./retention { Policy }
 import ./scenes { job_json, send_log, skip_to, times_in, with_job }
 import ./uploads
@@ -359,5 +359,47 @@ test "missed slots are listed again once a clock that was set back is corrected"
     expect_missed(admin, ["03-01T11:00", "03-01T10:00"])
     _ = admin.put("/jobs/backup", job_json("@hourly", grace: 3h))
     expect_missed(admin, ["03-01T11:00", "03-01T10:00"])
+  })
+}
+
+test "a grace period that's changed after the clock was ahead applies to the slots it passed"
+    with scenarios {
+  with_job("@hourly", (admin, _) => {
+    jump_ahead_and_back()
+    _ = admin.put("/jobs/backup", job_json("@hourly", grace: 2m))
+    skip_to("03-01T10:03:00")
+    expect_missed(admin, ["03-01T10:00"])
+    _ = admin.put("/jobs/backup", job_json("@hourly", grace: 3h))
+    skip_to("03-01T13:59:00")
+    expect_missed(admin, ["03-01T10:00"])
+    skip_to("03-01T14:00:00")
+    expect_missed(admin, ["03-01T11:00", "03-01T10:00"])
+  })
+}
+
+test "what a longer grace period left listed comes back after the clock is set back and corrected"
+    with scenarios {
+  with_job("@hourly", (admin, _) => {
+    skip_to("03-01T11:30:00")
+    _ = admin.put("/jobs/backup", job_json("@hourly", grace: 3h))
+    skip_to("03-01T10:30:00")
+    expect_missed(admin, [])
+    skip_to("03-01T11:35:00")
+    expect_missed(admin, ["03-01T11:00", "03-01T10:00"])
+  })
+}
+
+test "a page is filled from past the slots that aren't owed" with scenarios {
+  with_job("@hourly", (admin, _) => {
+    jump_ahead_and_back()
+    skip_to("03-01T11:30:00")
+    _ = admin.put("/jobs/backup", job_json("@hourly", paused: true))
+    skip_to("03-01T16:30:00")
+    path = "{each("", "/jobs/backup")}/missing?limit=1"
+    first = admin.get(path)
+    expect times_in(first, "missing", "slot") == ["03-01T11:00"]
+    second = admin.get("{path}&cursor={first.text_at("next")}")
+    expect times_in(second, "missing", "slot") == ["03-01T10:00"]
+    expect second.json_at("next") == "null"
   })
 }

@@ -107,6 +107,11 @@ spec fn State.has_slot(self, key: SlotKey) -> Bool {
   @jobs.row(key.0) is some(job) and job.schedule.has_slot(key.1)
 }
 
+// Whether this is one of its job's slots, and its grace period is over.
+pub spec fn State.is_owed(self, key: SlotKey, now: Moment) -> Bool {
+  @has_slot(key) and @jobs.row(key.0) is some(job) and job.is_past_grace(key.1, now)
+}
+
 // Each slot that's marked as checked is recorded as filled or missing.
 spec fn State.records_checked_slots(self) -> Bool {
   every key: SlotKey {
@@ -205,6 +210,11 @@ pub State is saved_state.Stored {
       // No log that retention keeps is deleted.
       proved require every key: RunKey {
         if before.should_keep(key) { logs.row(key) is not none }
+      }
+
+      // Only a run takes a slot off the missing lists.
+      proved require every key: SlotKey {
+        if key.1 <= tx.now and before.is_owed(key, tx.now) { after.is_owed(key, tx.now) }
       }
 
       // With these two, a slot that has come is either recorded or still waiting to be checked.
