@@ -40,6 +40,8 @@ None.
 - The missing lists and `overdue` go by the server's clock as it now reads, wherever it has been. If
   it's set back, a missing slot is left out until its grace period is over again. README.md has the
   limit for a job that's saved while the clock is wrong.
+- On data from a release that didn't remember longer grace periods, the first start takes the slots
+  that a job had checked as past their grace, unless it had checked one that hasn't come.
 - A run is identified by its job and its start. The same log and exit code again get 200, and
   different ones get 409. A start before 1970, or over five minutes ahead of the server, gets 400.
 - A run that exits with an error fills its slot, and is kept or pruned like any other.

@@ -119,6 +119,7 @@ the server's clock.
   `overdue` and downloads.
 - That the wrapper stores or prints all that a job writes, or both ends of a log over 256 MiB, and
   that it retries when a connection breaks. Its tests need python3.
+- That the slots which a longer grace period had left listed in older data stay listed.
 - That a removed person loses access, and that the latest admin can remove the earlier ones.
 - That no reply tells another machine or a stranger that a job or a run exists.
 - That accepted runs and midnight's work survive crashes, power failures, and a full or failing

@@ -88,6 +88,21 @@ pub fn Job.redefine(edit self, definition: Definition, now: Moment) {
   @checked_through = min(@checked_through, now)
 }
 
+// For a job that was saved without its extensions. If it has checked a slot whose grace period
+// isn't over, that was made longer since, unless the slot hasn't come and so the clock was ahead.
+pub fn Job.infer_extension(edit self, now: Moment) {
+  claim identical(self, Job { ..old self, extensions: @extensions })
+  claim every slot: Moment {
+    if (old self).is_past_grace(slot, now) or slot <= @checked_through <= now {
+      @is_past_grace(slot, now)
+    }
+  }
+
+  if @checked_through <= now < @checked_through + @grace() {
+    @extensions.push(Extension { at: now, earlier_grace: now - @checked_through })
+  }
+}
+
 pub fn Job.grace(self) -> Duration {
   claim result.micros() == @definition.grace_seconds * 1_000_000
 

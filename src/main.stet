@@ -61,6 +61,7 @@ pub fn main() {
   store_options = saved_state.Options { files: uploads.quota }
   with saved_state.Store = saved_state_disk.open(database, store_options) {
     people.add_admin()
+    missing.upgrade_jobs()
     cores.each(config.core_count(port), _ => {
       http.serve(
         host,

@@ -2,6 +2,7 @@
 import json { Json }
 import server/http { Request, SignedIn }
 import server/jobs
+import server/rules
 import server/saved_state { Tx }
 import server/verbs { Verbs }
 import ./job { Job, Name }
@@ -15,6 +16,19 @@ pub fn add_routes(edit router: http.Router<Text>) {
   router.read("GET /missing", list_all)
   router.read("GET /jobs/:name/missing", list_for_job)
   router.background(() => jobs.when_due(database, s => s.jobs.times(it => it.checks), check_slots))
+}
+
+// Runs once on older data, so that the slots which a longer grace period had left listed still are.
+pub fn upgrade_jobs() {
+  if database.state().has_extensions { return }
+  database.change(rules.no_caller(), (state, tx) => {
+    tx.allow_when_full()
+    for name in state.jobs.all().keys() {
+      _ = state.jobs.update(name, job => job.infer_extension(tx.now))
+    }
+
+    state.has_extensions = true
+  })
 }
 
 pub fn check_slots(edit state: State, edit tx: Tx, name: Str) {

@@ -61,6 +61,8 @@ pub type State {
   pub logs: store.Table<RunKey, KeptLog> = store.Table(),
   // The jobs that tonight's pruning hasn't finished with.
   pub to_prune: store.Table<Text, Moment, store.InMemory, PruneIndexes> = store.Table(),
+  // This is false in data from before jobs remembered when their grace periods were made longer.
+  pub has_extensions: Bool = false,
 }
 
 pub State is store.Tables
@@ -132,7 +134,7 @@ pub State is saved_state.Stored {
 
   fn rules(before: State, after: State, edit tx: Tx) {
     // A new table won't compile until it's listed here.
-    State { jobs, slots, runs, logs, to_prune: _ } = after
+    State { jobs, slots, runs, logs, to_prune: _, has_extensions: _ } = after
 
     jobs_stay = jobs.all_changes(before.jobs, (_, _, job) => job is not none)
     kept_jobs_stay = tx.keeps_rule("a job is never removed", jobs_stay)
