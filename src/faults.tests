@@ -1,7 +1,8 @@
 // What survives a crash, a power failure or a failing disk.
 //
 // One simulation only gets so many steps, which don't reach all of a scene's faults. So each scene
-// is played by several tests, whose kinds of fault add up to all that there are.
+// is played by several tests, whose kinds of fault add up to all that there are. Another has them
+// all at once, since only that one tries a crash together with a fault of the disk.
 import sim { FaultKind }
 import tasks
 import server/scenarios { becomes_true, count_files_containing, power_loss, wait }
@@ -34,6 +35,7 @@ test "an upload outlasts crashes mixed with other faults" with scenarios {
   upload(two_starts[..1], except: full_disk)
 }
 
+test "two uploads outlast crashes mixed with other faults" with scenarios { upload(two_starts) }
 test "two uploads outlast crashes" with scenarios { upload(two_starts, only: crashes) }
 test "two uploads outlast a full disk" with scenarios { upload(two_starts, only: full_disk) }
 
@@ -63,6 +65,7 @@ fn pass_midnight(only: [FaultKind] = FaultKind.all, except: [FaultKind] = []) {
   })
 }
 
+test "midnight's work outlasts crashes mixed with other faults" with scenarios { pass_midnight() }
 test "midnight's work outlasts crashes" with scenarios { pass_midnight(only: crashes) }
 test "midnight's work outlasts a full disk" with scenarios { pass_midnight(only: full_disk) }
 
