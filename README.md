@@ -123,7 +123,8 @@ the server's clock.
 - That a removed person loses access, and that the latest admin can remove the earlier ones.
 - That no reply tells another machine or a stranger that a job or a run exists.
 - That accepted runs and midnight's work survive crashes, power failures, and a full or failing
-  disk. `stet test --thorough` tries every single fault that the simulator has for those scenes.
+  disk. `stet test --thorough` tries every single fault that the simulator has for those scenes, and
+  a sample of crashes together with a full or failing disk.
 
 Missing slots and pruning are also compared with plain models, with late uploads, with grace
 periods and counts that change along the way, and for missing slots, with a clock that jumps.

@@ -2,21 +2,41 @@
 //
 // One simulation only gets so many steps, which don't reach all of a scene's faults. So each scene
 // is played by several tests, whose kinds of fault add up to all that there are. Another has them
-// all at once, since only that one tries a crash together with a fault of the disk.
+// all at once, so that a crash comes together with a full disk. The simulator doesn't pair a crash
+// with other disk errors, so a last one tries the crashes while the disk's syncs are failing.
 import sim { FaultKind }
 import tasks
-import server/scenarios { becomes_true, count_files_containing, power_loss, wait }
+import server/scenarios {
+  becomes_true, DiskFault, count_files_containing, power_loss, set_disk_fault, wait,
+}
 import ./scenes { run_path, send_log, skip_to, times_in, with_job }
 
 const crashes: List<FaultKind> = [:crash, :power_loss, :torn_power_loss]
 const full_disk: List<FaultKind> = [:disk_full]
 const two_starts: List<Text> = ["03-01T10:00:00", "03-01T11:00:00"]
 
+fn with_disk<T: Owned>(disk: DiskFault, work: fn() -> T) -> T {
+  if disk is :ok { return work() }
+  set_disk_fault(disk, optional: true)  // A crash may come before the fault does.
+  result = work()
+  set_disk_fault(:ok)
+  result
+}
+
 // An accepted log is kept, and a retry doesn't save it twice.
-fn upload(starts: [Text], only: [FaultKind] = FaultKind.all, except: [FaultKind] = []) {
+fn upload(
+  starts: [Text],
+  only: [FaultKind] = FaultKind.all,
+  except: [FaultKind] = [],
+  disk: DiskFault = :ok,
+) {
   with_job("@hourly", (admin, db1) => {
     skip_to(starts[starts.size - 1])
-    replies = simulate(only, except, () => tasks.map(starts, start => send_log(db1, start, start)))
+    replies = simulate(
+      only,
+      except,
+      () => with_disk(disk, () => tasks.map(starts, start => send_log(db1, start, start))),
+    )
 
     for i, start in starts {
       retry = send_log(db1, start, start)
@@ -43,8 +63,17 @@ test "two uploads outlast every other fault" with scenarios {
   upload(two_starts, except: crashes + full_disk)
 }
 
+test "two uploads outlast crashes on a failing disk" with scenarios {
+  // The first ten syncs are for the logs' files, and the next for the store's journal.
+  upload(two_starts, only: crashes, disk: :error_after(each(4, 10, 12)))
+}
+
 // The right logs are kept, the other's file is freed, and the right slot is missing.
-fn pass_midnight(only: [FaultKind] = FaultKind.all, except: [FaultKind] = []) {
+fn pass_midnight(
+  only: [FaultKind] = FaultKind.all,
+  except: [FaultKind] = [],
+  disk: DiskFault = :ok,
+) {
   with_job("50 22,23 * * *", (admin, db1) => {
     skip_to("03-01T23:59:50")
     for start in ["02-28T08:00:00", "03-01T08:00:00", "03-01T22:50:00"] {
@@ -52,7 +81,7 @@ fn pass_midnight(only: [FaultKind] = FaultKind.all, except: [FaultKind] = []) {
     }
 
     // The 23:50 slot's grace period ends at midnight too.
-    simulate(only, except, () => wait(8s))
+    simulate(only, except, () => with_disk(disk, () => wait(8s)))
 
     expect becomes_true(2m, () => {
       times_in(admin.get("/jobs/backup/logs"), "runs", "started_at")
@@ -76,4 +105,8 @@ test "midnight's work outlasts disk errors" with scenarios {
 // A full disk is one kind of `:error`.
 test "midnight's work outlasts every other fault" with scenarios {
   pass_midnight(except: crashes + [:error])
+}
+
+test "midnight's work outlasts crashes on a failing disk" with scenarios {
+  pass_midnight(only: crashes, disk: :error_after(each(0, 1)))
 }
