@@ -63,6 +63,9 @@ and replaces whatever the job had after that time.
   new ones. So a pause or a new expression can drop slots that were really missed, and a longer
   grace period can hold them back.
 
+Slots that a wrong clock passed stay in the store, and the lists skip those that the job no longer
+has. That adds about a second for each half a million.
+
 ## What's proved, and what isn't
 The proofs take the word of Stet's libraries for the store and the calendar, and times are those of
 the server's clock.
@@ -85,9 +88,9 @@ the server's clock.
   there is one. It fills no other, and a filled slot stays filled.
 - A slot is recorded as missing only if it's in the job's schedule, its grace period is over and no
   run has filled it.
-- Whatever the clock has done, a recorded slot passes the lists' filter exactly when it's in its
-  job's schedule and its grace period is over, and a job is only overdue if it has such a slot. That
-  the routes use these, with the server's time, is only tested.
+- Whatever the clock has done, the lists' filter passes a slot that's recorded as missing exactly
+  when it's in its job's schedule and its grace period is over. A job is only overdue if it has such
+  a slot. That the routes use these, with the server's time, is only tested.
 - When a job is saved, a grace period that's over stays so, and any other lasts as long as the new
   definition says.
 - A job's next check is due by the time that an unchecked slot's grace period ends, and it then
