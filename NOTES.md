@@ -1,7 +1,13 @@
 # Notes
 
 ## Open questions about the spec
-None.
+1. Is a run an outcome if its start is far in the future, as after a clock that was ahead is
+   corrected? By its start it would stay the latest, so a success would hide every real miss until
+   then. For now it's no outcome until its start is within five minutes of the clock.
+2. Should a job in older data get an incident for a failure from before it was last resumed? For now
+   it does, since the ticket says "each unpaused job", and older data doesn't record resuming.
+3. Should alerts that are already waiting be dropped by a start without `ALERT_URL`? For now they're
+   kept, and are sent when the setting is back.
 
 ## Rules that must always hold
 1. The next slot after a moment is strictly later than it and matches every field of the
@@ -17,6 +23,13 @@ None.
 8. However often an upload is tried, it makes at most one run.
 9. Output of up to 256 MiB is stored byte for byte or printed, and a longer log says how much was
    left out.
+10. A job never has two open incidents, and no failure that should open one goes without, even
+    across a crash.
+11. A closed incident never reopens, and none is ever removed.
+12. With `ALERT_URL` set, each opening and closing makes exactly one alert, which no crash loses or
+    reorders.
+13. No alert holds any of a log, and no reply or line of the service's log holds the path of
+    `ALERT_URL`.
 
 ## Other rules
 - An expression has five fields with lists, ranges, steps and three-letter names, or is a shorthand
@@ -45,6 +58,25 @@ None.
 - A run is identified by its job and its start. The same log and exit code again get 200, and
   different ones get 409. A start before 1970, or over five minutes ahead of the server, gets 400.
 - A run that exits with an error fills its slot, and is kept or pruned like any other.
+- A failure is a slot that's listed as missing, or a run with an exit code other than 0. Any other
+  run is a success. These outcomes are ordered by the slot's time or the run's start, not by
+  arrival, and a run wins a tie.
+- An incident opens within a few seconds when a job's latest outcome is a failure and it has none
+  open. Of slots that go missing together, it names the first after the job's last run. Further
+  failures leave it as it is.
+- An incident closes when a success is uploaded that's the latest outcome, or when the job is
+  paused. No other change to the job closes one.
+- A paused job opens no incident. Once it's resumed, only a slot or a start after that moment
+  counts, however late an earlier one goes missing or is uploaded.
+- At the first start on data from before incidents, each unpaused job whose latest outcome is a
+  failure gets an incident for that failure, even if others came just before it.
+- An alert is delivered by any 2xx within 30 seconds, and a redirect isn't followed. Otherwise it's
+  tried again with the same body, after waits that double from a second to five minutes, whatever
+  Retry-After says. Three days after its first failed try, it's given up, and that's logged.
+- A job's next alert isn't tried until the one before is delivered or given up. Other jobs' alerts
+  and uploads don't wait for it.
+- Without `ALERT_URL`, no alert is made. An incident that opened then still gets a `closed` alert if
+  it closes once the setting is there.
 - Pruning is at midnight UTC, or at the next start if the service was down then. A week begins on
   Monday. A log counts toward the day of its slot, or of its start if it has none, and "newest" goes
   by start, not by upload. The latest days go by their dates, even if a longer grace period has
