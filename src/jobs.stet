@@ -8,6 +8,7 @@ import ./job { Definition, GraceSeconds, Job, Name }
 import ./missing
 import ./paging { Paging }
 import ./retention { Policy }
+import ./runs { RunView }
 import ./state { database, State }
 
 pub fn add_routes(edit router: http.Router<Text>) {
@@ -25,6 +26,7 @@ data JobView {
   paused: Bool,
   next_slot: Moment?,
   overdue: Bool,
+  last_run: RunView?,
   warning: Text?,
 }
 
@@ -44,6 +46,7 @@ fn view(state: State, name: Str, job: Job, now: Moment) -> JobView {
     paused: definition.is_paused,
     next_slot: job.schedule.next(now),
     overdue: missing.is_overdue(state, name, job, now),
+    last_run: runs.last(state, name),
     warning: if definition.cron.restricts_both_days { both_days_warning } else { none },
   }
 }

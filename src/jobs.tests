@@ -1,5 +1,5 @@
 import server/scenarios { anonymous, kill, move_clock, start }
-import ./scenes { job_json, log_in, with_server }
+import ./scenes { job_json, log_in, run_path, send_log, with_job, with_server }
 
 test "a job is created once, and outlasts a crash" with scenarios {
   with_server(() => {
@@ -70,5 +70,19 @@ test "jobs are listed by name, a page at a time" with scenarios {
     expect first.int_at("jobs.size") == 2 and first.text_at("jobs.0.name") == "a"
     second = admin.get("/jobs?limit=2&cursor={first.text_at("next")}")
     expect second.text_at("jobs.0.name") == "c" and second.json_at("next") == "null"
+  })
+}
+
+test "a job shows the run that started last, as the history does" with scenarios {
+  with_job("@hourly", (admin, db1) => {
+    _ = admin.put("/jobs/backup2", job_json("@hourly"))
+    expect admin.get("/jobs/backup").json_at("last_run") == "null"
+    for start in ["03-01T08:00:00", "03-01T09:00:00", "03-01T08:30:00"] { _ = send_log(db1, start) }
+
+    last = admin.get(run_path("03-01T09:00:00")).body
+    expect admin.get("/jobs/backup").json_at("last_run") == last
+    expect admin.put("/jobs/backup", job_json("@daily")).json_at("last_run") == last
+    all = admin.get("/jobs")
+    expect all.json_at("jobs.0.last_run") == last and all.json_at("jobs.1.last_run") == "null"
   })
 }

@@ -43,6 +43,15 @@ pub fn find(state: State, name: Str, started_at: Moment) -> RunView {
   view(state, name, started_at, error.found(state.runs.get((name, started_at))))
 }
 
+// The run that started last.
+pub fn last(state: State, name: Str) -> RunView? {
+  for row in state.runs.all().under(name).reversed() {
+    return view(state, name, row.key().1, row.value())
+  }
+
+  none
+}
+
 fn show(_: SignedIn<Text>, request: Request, name: Name, started_at: Moment) -> RunView {
   database.read(request, state => find(state, name, started_at))
 }
