@@ -4,6 +4,7 @@ import json { Json }
 import server/http { Request, Response, SignedIn }
 import server/verbs { Verbs }
 import ./cron { Cron }
+import ./incidents { IncidentView }
 import ./job { Definition, GraceSeconds, Job, Name }
 import ./missing
 import ./paging { Paging }
@@ -26,6 +27,7 @@ data JobView {
   paused: Bool,
   next_slot: Moment?,
   overdue: Bool,
+  incident: IncidentView?,
   last_run: RunView?,
   warning: Text?,
 }
@@ -46,6 +48,7 @@ fn view(state: State, name: Str, job: Job, now: Moment) -> JobView {
     paused: definition.is_paused,
     next_slot: job.schedule.next(now),
     overdue: missing.is_overdue(state, name, job, now),
+    incident: state.open_incident(name).map(((id, open)) => incidents.view(name, id, open)),
     last_run: runs.last(state, name),
     warning: if definition.cron.restricts_both_days { both_days_warning } else { none },
   }
@@ -70,8 +73,10 @@ fn define(caller: SignedIn<Text>, request: Request, name: Name, form: JobForm) -
   }
 
   database.write(request, caller, (state, tx) => {
+    was_paused = state.jobs.get(name)?.definition.is_paused == true
     existed = state.jobs.update(name, job => job.redefine(definition, tx.now))
     if not existed { state.jobs.insert(name, Job(definition, tx.now)) }
+    incidents.review_definition(edit state, edit tx, name, was_paused)
     http.json_of(if existed { 200 } else { 201 }, view(state, name, state.job(name), tx.now))
   })
 }

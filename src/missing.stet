@@ -5,6 +5,7 @@ import server/jobs
 import server/rules
 import server/saved_state { Tx }
 import server/verbs { Verbs }
+import ./incidents
 import ./job { Job, Name }
 import ./paging { Paging }
 import ./state { database, SlotKey, State }
@@ -15,7 +16,12 @@ const slots_per_change = 500
 pub fn add_routes(edit router: http.Router<Text>) {
   router.read("GET /missing", list_all)
   router.read("GET /jobs/:name/missing", list_for_job)
-  router.background(() => jobs.when_due(database, s => s.jobs.times(it => it.checks), check_slots))
+  router.background(() => jobs.when_due(database, s => s.jobs.times(it => it.checks), check_job))
+}
+
+fn check_job(edit state: State, edit tx: Tx, name: Str) {
+  check_slots(edit state, edit tx, name)
+  incidents.review(edit state, edit tx, name)
 }
 
 // Runs once on older data, so that the slots which a longer grace period had left listed still are.

@@ -60,6 +60,21 @@ pub fn send_log(machine: TestClient, start: Str, log: Str = "done") -> Reply {
   machine.call_with_bytes("PUT", run_path(start), log)
 }
 
+pub fn send_exit(machine: TestClient, start: Str, exit_code: Int, log: Str = "done") -> Reply {
+  machine.call_with_bytes("PUT", "{run_path(start)}?exit_code={exit_code}", log)
+}
+
+// The cause, time and exit code of the incident at this place, as in "failed 10:00:02 3".
+pub fn incident_at(reply: Reply, at: Str) -> Text {
+  if reply.json_at(at) == "null" { return "none" }
+  since = reply.text_at("{at}.since")
+  "{reply.text_at("{at}.cause")} {since[11..19]} {reply.json_at("{at}.exit_code")}"
+}
+
+pub fn open_incident(person: TestClient, job: Str = "backup") -> Text {
+  incident_at(person.get("/jobs/{job}"), "incident")
+}
+
 // Sets the clock to a time such as "03-01T10:00:02" in 2027, and lets background work catch up.
 pub fn skip_to(target: Str) {
   moment = time.parse("2027-{target}Z") else panic("a test's time is valid")

@@ -5,6 +5,7 @@ import server/attachments
 import server/saved_state { Tx }
 import server/store
 import ./job { Job }
+import ./outcomes { Failure }
 import ./retention { FiledLog }
 
 // A job's name, and when the run started.
@@ -30,6 +31,21 @@ pub type SlotKey = (Text, Moment)
 // `filled` has the start of the first run that arrived for it. A slot has no row until it's filled
 // or its grace period is over.
 pub type Slot = filled(Moment) | missing
+
+// A job's name, and the incident's id. Ids are in the order that they were made.
+pub type IncidentKey = (Text, Text)
+
+pub type Closer = run | pause
+pub data Closing { at: Moment, closer: Closer }
+pub data Incident { opened_at: Moment, failure: Failure, closing: Closing? }
+
+// What's remembered of a job in order to open and close its incidents.
+pub data Watch {
+  // The id of the one that's open.
+  incident: Text? = none,
+  // Only a later failure opens one. At first, this is before any run can start.
+  counts_after: Moment = Moment.epoch() - 1ms,
+}
 
 pub data JobIndexes { checks: store.Due }
 
@@ -61,6 +77,8 @@ pub type State {
   pub logs: store.Table<RunKey, KeptLog> = store.Table(),
   // The jobs that tonight's pruning hasn't finished with.
   pub to_prune: store.Table<Text, Moment, store.InMemory, PruneIndexes> = store.Table(),
+  pub incidents: store.Table<IncidentKey, Incident, store.OnDisk> = store.Table(),
+  pub watches: store.Table<Text, Watch> = store.Table(),
   // This is false in data from before jobs remembered when their grace periods were made longer.
   pub has_extensions: Bool = false,
 }
@@ -71,6 +89,14 @@ pub const database = saved_state.Database<State>.new()
 
 // Fails with 404 if there's no such job.
 pub fn State.job(self, name: Str) -> Job { error.found(@jobs.get(name)) }
+
+pub fn State.watch(self, name: Str) -> Watch { @watches.get(name) else Watch {} }
+
+// Returns the job's open incident, with its id.
+pub fn State.open_incident(self, name: Str) -> (Text, Incident)? {
+  id = try @watch(name).incident
+  (id, @incidents.get((name, id)) else panic("an incident is never removed"))
+}
 
 fn State.has_newer_log(self, key: RunKey) -> Bool {
   claim result == any newer: Moment { newer > key.1 and @logs.row((key.0, newer)) is not none }
@@ -134,7 +160,8 @@ pub State is saved_state.Stored {
 
   fn rules(before: State, after: State, edit tx: Tx) {
     // A new table won't compile until it's listed here.
-    State { jobs, slots, runs, logs, to_prune: _, has_extensions: _ } = after
+    State { jobs, slots, runs, logs, to_prune: _, incidents: _, watches: _, has_extensions: _ } =
+      after
 
     jobs_stay = jobs.all_changes(before.jobs, (_, _, job) => job is not none)
     kept_jobs_stay = tx.keeps_rule("a job is never removed", jobs_stay)

@@ -5,6 +5,7 @@ import server/attachments
 import server/http { Request, SignedIn }
 import server/rules
 import server/verbs { Verbs }
+import ./incidents
 import ./job { Name }
 import ./runs
 import ./state { database, KeptLog, Run, RunKey, State }
@@ -61,6 +62,7 @@ fn upload(
     },
     (state, tx, file) => {
       is_new = record_run(edit state, name, started_at, outcome.exit_code, file, tx.now)
+      if is_new { incidents.review_run(edit state, edit tx, name, started_at) }
       http.json_of(if is_new { 201 } else { 200 }, runs.find(state, name, started_at))
     },
   )

@@ -1,0 +1,130 @@
+import tasks
+import server/scenarios { TestClient, becomes_true, kill, move_clock, start }
+import ./scenes { job_json, open_incident, send_exit, send_log, skip_to, times_in, with_job }
+
+fn save(person: TestClient, paused: Bool = false, grace: Duration = 10m) -> Text {
+  person.put("/jobs/backup", job_json("@hourly", paused: paused, grace: grace)).json_at("incident")
+}
+
+test "missed slots open one incident, which a run by hand closes" with scenarios {
+  with_job("@hourly", (admin, db1) => {
+    skip_to("03-01T10:09:00")
+    expect open_incident(admin) == "none"
+    skip_to("03-01T10:11:00")
+    expect open_incident(admin) == "missed 10:00:00 null"
+
+    job = admin.get("/jobs/backup")
+    expect job.text_at("incident.job") == "backup"
+    expect job.text_at("incident.opened_at").starts_with("2027-03-01T10:11:0")
+    expect job.json_at("incident.closed_at") == "null"
+    expect job.json_at("incident.closed_by") == "null"
+    skip_to("03-01T12:11:00")
+    expect admin.get("/jobs").json_at("jobs.0.incident") == job.json_at("incident")
+
+    skip_to("03-01T12:30:00")
+    _ = send_exit(db1, "03-01T12:30:00", 0)
+    expect open_incident(admin) == "none"
+    expect times_in(admin.get("/missing"), "missing", "slot").size == 3
+    expect admin.get("/jobs/backup").json_at("overdue") == "true"
+  })
+}
+
+test "a run that fails opens an incident, which one with no exit code closes" with scenarios {
+  with_job("@hourly", (admin, db1) => {
+    skip_to("03-01T10:00:02")
+    expect send_exit(db1, "03-01T10:00:02", 3).text_at("slot") == "2027-03-01T10:00:00.000Z"
+    expect send_exit(db1, "03-01T10:00:02", 3).status() == 200
+    expect open_incident(admin) == "failed 10:00:02 3"
+    skip_to("03-01T12:00:02")
+    expect open_incident(admin) == "failed 10:00:02 3"
+    _ = send_log(db1, "03-01T12:00:02")
+    expect open_incident(admin) == "none"
+    skip_to("03-01T13:00:02")
+    _ = send_exit(db1, "03-01T13:00:02", -1)
+    expect open_incident(admin) == "failed 13:00:02 -1"
+  })
+}
+
+test "outcomes go by their times, and not by when their logs arrive" with scenarios {
+  with_job("@hourly", (admin, db1) => {
+    skip_to("03-01T11:20:00")
+    for (start, code) in [("03-01T10:00:02", 0), ("03-01T11:00:02", 2)] {
+      _ = send_exit(db1, start, code)
+      expect open_incident(admin) == "missed 10:00:00 null"
+    }
+
+    for (start, code) in [("03-01T11:15:00", 0), ("03-01T11:12:00", 1)] {
+      _ = send_exit(db1, start, code)
+      expect open_incident(admin) == "none"
+    }
+
+    expect admin.get("/jobs/backup").text_at("last_run.started_at") == "2027-03-01T11:15:00.000Z"
+  })
+}
+
+test "only pausing closes an incident, and a resumed job starts afresh" with scenarios {
+  with_job("@hourly", (admin, db1) => {
+    skip_to("03-01T10:15:00")
+    incident = admin.get("/jobs/backup").json_at("incident")
+    expect incident != "null" and save(admin, grace: 5m) == incident
+    expect admin.put("/jobs/backup", job_json("@daily", "db2", grace: 3h)).json_at("incident")
+      == incident
+
+    skip_to("03-01T10:20:00")
+    expect save(admin, paused: true, grace: 5m) == "null"
+    skip_to("03-01T10:30:00")
+    expect send_exit(db1, "03-01T10:30:00", 1).status() == 201 and open_incident(admin) == "none"
+    skip_to("03-01T10:40:00")
+    expect save(admin, grace: 5m) == "null"
+    expect send_exit(db1, "03-01T10:35:00", 1).status() == 201 and open_incident(admin) == "none"
+    skip_to("03-01T11:06:00")
+    expect open_incident(admin) == "missed 11:00:00 null"
+  })
+}
+
+test "a slot that's waiting counts after a change, but not after a pause" with scenarios {
+  with_job("@hourly", (admin, _) => {
+    paused = each(false, true)
+    skip_to("03-01T10:05:00")
+    _ = save(admin, paused)
+    _ = save(admin)
+    skip_to("03-01T10:11:00")
+    expect times_in(admin.get("/missing"), "missing", "slot") == ["03-01T10:00"]
+    expect open_incident(admin) == if paused { "none" } else { "missed 10:00:00 null" }
+  })
+}
+
+test "a slot that goes missing behind a later success opens nothing" with scenarios {
+  with_job("@hourly", (admin, db1) => {
+    _ = save(admin, grace: 90m)
+    skip_to("03-01T11:00:02")
+    _ = send_log(db1, "03-01T11:00:02")
+    skip_to("03-01T13:29:00")
+    expect times_in(admin.get("/missing"), "missing", "slot") == ["03-01T10:00"]
+    expect open_incident(admin) == "none"
+    skip_to("03-01T13:31:00")
+    expect open_incident(admin) == "missed 12:00:00 null"
+  })
+}
+
+test "after an outage, the incident is for the first slot that broke the job" with scenarios {
+  with_job("* * * * *", (admin, db1) => {
+    _ = send_log(db1, "03-01T09:03:00")
+    kill()
+    move_clock(12h)  // That's more slots than one change checks.
+    start([])
+    expect becomes_true(20s, () => admin.get("/missing?limit=1000").int_at("missing.size") == 709)
+    expect open_incident(admin) == "missed 09:04:00 null"
+  })
+}
+
+test "of runs that are sent at once, the one that started last decides" with scenarios {
+  with_job("@hourly", (admin, db1) => {
+    code = each(0, 1)
+    _ = simulate(only: [], () => {
+      tasks.map_index(3, i => send_exit(db1, "03-01T09:00:0{i}", (code + i) % 2))
+    })
+
+    expect (open_incident(admin) == "none") == (code == 0)
+  })
+}
