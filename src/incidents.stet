@@ -1,6 +1,5 @@
 // Opens an incident when a job breaks, and closes it when the job recovers or is paused. That's
 // done in the change that causes it, so no crash can come between the two.
-import json { Json }
 import server/saved_state { Tx }
 import ./outcomes { Failure }
 import ./state { Closer, Closing, Incident, State, Watch }
@@ -44,35 +43,7 @@ fn open(edit state: State, edit tx: Tx, name: Str, failure: Failure) {
 
 // Does nothing if the job has no open incident.
 fn close(edit state: State, edit tx: Tx, name: Str, closer: Closer) {
-  (id, incident) = state.open_incident(name) else return
-  state.incidents.put((name, id), Incident { ..incident, closing: Closing { at: tx.now, closer } })
+  (key, incident) = state.open_incident(name) else return
+  state.incidents.put(key, Incident { ..incident, closing: Closing { at: tx.now, closer } })
   state.watches.put(name, Watch { ..state.watch(name), incident: none })
-}
-
-type Cause = missed | failed
-
-pub data IncidentView {
-  id: Text,
-  job: Text,
-  opened_at: Moment,
-  cause: Cause,
-  since: Moment,
-  exit_code: Int?,
-  closed_at: Moment?,
-  closed_by: Closer?,
-}
-
-pub IncidentView is Json { writes_null = true }
-
-pub fn view(name: Str, id: Str, incident: Incident) -> IncidentView {
-  IncidentView {
-    id,
-    job: name,
-    opened_at: incident.opened_at,
-    cause: if incident.failure.exit_code is none { :missed } else { :failed },
-    since: incident.failure.since,
-    exit_code: incident.failure.exit_code,
-    closed_at: incident.closing?.at,
-    closed_by: incident.closing?.closer,
-  }
 }

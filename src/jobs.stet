@@ -4,7 +4,8 @@ import json { Json }
 import server/http { Request, Response, SignedIn }
 import server/verbs { Verbs }
 import ./cron { Cron }
-import ./incidents { IncidentView }
+import ./incident_lists { IncidentView }
+import ./incidents
 import ./job { Definition, GraceSeconds, Job, Name }
 import ./missing
 import ./paging { Paging }
@@ -48,7 +49,7 @@ fn view(state: State, name: Str, job: Job, now: Moment) -> JobView {
     paused: definition.is_paused,
     next_slot: job.schedule.next(now),
     overdue: missing.is_overdue(state, name, job, now),
-    incident: state.open_incident(name).map(((id, open)) => incidents.view(name, id, open)),
+    incident: state.open_incident(name).map(((key, open)) => incident_lists.view(key, open)),
     last_run: runs.last(state, name),
     warning: if definition.cron.restricts_both_days { both_days_warning } else { none },
   }

@@ -11,6 +11,7 @@ import server/http
 import server/members
 import server/saved_state
 import server/saved_state_disk
+import ./incident_lists
 import ./jobs
 import ./logs
 import ./machines
@@ -38,6 +39,7 @@ fn add_routes(edit router: http.Router<Text>) {
   runs.add_routes(edit router)
   logs.add_routes(edit router)
   missing.add_routes(edit router)
+  incident_lists.add_routes(edit router)
   pruning.add_nightly_work(edit router)
   router.health("/healthz", () => true)
 }

@@ -21,8 +21,14 @@ fn set_up(name: Str, lists_machine: Bool) -> Customer {
   key = add_key(admin, name)
   machine = with_key("{name}'s machine", key)
   run = "/jobs/{name}/runs/2027-03-01T09:00:00Z"
-  _ = machine.call_with_bytes("PUT", run, "{name}'s log")
-  for path in [run, "{run}/log", "/jobs/{name}/logs", "/jobs/{name}/missing"] {
+  _ = machine.call_with_bytes("PUT", "{run}?exit_code=1", "{name}'s log")
+  for path in [
+    run,
+    "{run}/log",
+    "/jobs/{name}/logs",
+    "/jobs/{name}/missing",
+    "/jobs/{name}/incidents",
+  ] {
     _ = person.get(path)
   }
 
@@ -41,6 +47,7 @@ test "each route is only for those who may use it" with scenarios {
   access_test.run(with_server, name => set_up(name, lists_machine: false), [
     :shared("/jobs/*"),
     :shared("/missing"),
+    :shared("/incidents"),
   ])
 }
 
@@ -55,6 +62,8 @@ test "a machine or a stranger can read nothing" with scenarios {
       "/jobs/backup/logs",
       "/jobs/backup/missing",
       "/missing",
+      "/jobs/backup/incidents",
+      "/incidents",
       "/people",
       "/machines/db1/keys",
       run,

@@ -75,6 +75,17 @@ pub fn open_incident(person: TestClient, job: Str = "backup") -> Text {
   incident_at(person.get("/jobs/{job}"), "incident")
 }
 
+// Each incident in a list, with how it closed, as in "failed 10:00:02 3 run" or "… open".
+pub fn incidents_at(person: TestClient, path: Str = "/incidents") -> List<Text> {
+  reply = person.get(path)
+  List.filled_by(reply.int_at("incidents.size"), i => {
+    is_open = reply.json_at("incidents.{i}.closed_by") == "null"
+    expect is_open == (reply.json_at("incidents.{i}.closed_at") == "null")
+    ending: Text = if is_open { "open" } else { reply.text_at("incidents.{i}.closed_by") }
+    "{incident_at(reply, "incidents.{i}")} {ending}"
+  })
+}
+
 // Sets the clock to a time such as "03-01T10:00:02" in 2027, and lets background work catch up.
 pub fn skip_to(target: Str) {
   moment = time.parse("2027-{target}Z") else panic("a test's time is valid")

@@ -64,6 +64,22 @@ pub SlotIndexes is store.Indexes<SlotKey, Slot> {
   }
 }
 
+pub data IncidentIndexes {
+  by_id: store.Index<Text>,
+  open_by_id: store.Index<Text>,
+  open_by_job: store.Index<Text>,
+}
+
+pub IncidentIndexes is store.Indexes<IncidentKey, Incident> {
+  fn add_keys(edit self, key: IncidentKey, incident: Incident) {
+    @by_id.add(key.1)
+    if incident.closing is none {
+      @open_by_id.add(key.1)
+      @open_by_job.add(key.0)
+    }
+  }
+}
+
 pub data PruneIndexes { due: store.Due }
 
 pub PruneIndexes is store.Indexes<Text, Moment> {
@@ -77,7 +93,7 @@ pub type State {
   pub logs: store.Table<RunKey, KeptLog> = store.Table(),
   // The jobs that tonight's pruning hasn't finished with.
   pub to_prune: store.Table<Text, Moment, store.InMemory, PruneIndexes> = store.Table(),
-  pub incidents: store.Table<IncidentKey, Incident, store.OnDisk> = store.Table(),
+  pub incidents: store.Table<IncidentKey, Incident, store.OnDisk, IncidentIndexes> = store.Table(),
   pub watches: store.Table<Text, Watch> = store.Table(),
   // This is false in data from before jobs remembered when their grace periods were made longer.
   pub has_extensions: Bool = false,
@@ -92,10 +108,10 @@ pub fn State.job(self, name: Str) -> Job { error.found(@jobs.get(name)) }
 
 pub fn State.watch(self, name: Str) -> Watch { @watches.get(name) else Watch {} }
 
-// Returns the job's open incident, with its id.
-pub fn State.open_incident(self, name: Str) -> (Text, Incident)? {
-  id = try @watch(name).incident
-  (id, @incidents.get((name, id)) else panic("an incident is never removed"))
+// Returns the job's open incident, with its key.
+pub fn State.open_incident(self, name: Str) -> (IncidentKey, Incident)? {
+  key: IncidentKey = (name, try @watch(name).incident)
+  (key, @incidents.get(key) else panic("an incident is never removed"))
 }
 
 fn State.has_newer_log(self, key: RunKey) -> Bool {
