@@ -1,19 +1,68 @@
 // Opens an incident when a job breaks, and closes it when the job recovers or is paused. That's
 // done in the change that causes it, so no crash can come between the two.
+import tasks
+import server/http
+import server/jobs
+import server/rules
 import server/saved_state { Tx }
 import ./outcomes { Failure }
-import ./state { Closer, Closing, Incident, State, Watch }
+import ./state { Closer, Closing, database, Incident, State, Watch }
+
+// Other writers wait for a change, so many jobs are handled in several.
+const jobs_per_change = 200
+
+pub fn add_reviews(edit router: http.Router<Text>) {
+  router.background(() => jobs.when_due(database, s => s.watches.times(it => it.reviews), review))
+  router.background(() => while tasks.sleep(2s) is :woke { notice_set_back() })
+}
+
+// Nothing falls due when the clock is set back, so this has to look for that.
+fn notice_set_back() {
+  if reviewed_after(database.state(), Clock.now()).is_empty() { return }
+  while database.change(rules.no_caller(), (state, tx) => {
+    tx.allow_when_full()
+    names = reviewed_after(state, tx.now)
+    for name in names { follow_clock(edit state, name, tx.now) }
+    not names.is_empty()
+  }) {}
+}
+
+fn reviewed_after(state: State, now: Moment) -> List<Text> {
+  state.watches.all_by(it => it.reviewed_at).after(now).limit(jobs_per_change).keys()
+}
 
 // Call this in each change to a job, its runs or its slots.
 pub fn review(edit state: State, edit tx: Tx, name: Str) {
+  follow_clock(edit state, name, tx.now)
   job = state.jobs.get(name) else panic("a job that's reviewed is there")
   watch = state.watch(name)
+  var next_review: Moment? = none
   if job.definition.is_paused {
     close(edit state, edit tx, name, :pause)
   } else if watch.incident is none {
-    failure = outcomes.first_failure(state, name, job, watch.counts_after, tx.now) else return
-    open(edit state, edit tx, name, failure)
+    match outcomes.health(state, name, job, watch.counts_after, tx.now) {
+      :broken(failure) => open(edit state, edit tx, name, failure)
+      :fine_until(time) => next_review = time
+    }
   }
+
+  state.watches.put(name, Watch { ..state.watch(name), reviewed_at: tx.now, next_review })
+}
+
+// If the clock has been set back, the failures that count are the new ones from here on. So an old
+// one doesn't count again because the success after it now lies ahead, and a job that was resumed
+// at a time that now lies ahead doesn't wait for that. Call this before recording a run, so that
+// the run is new.
+pub fn follow_clock(edit state: State, name: Str, now: Moment) {
+  var watch = state.watch(name)
+  if watch.reviewed_at <= now { return }
+  job = state.jobs.get(name) else panic("a job that's watched is there")
+  if watch.counts_after > now { watch.counts_after = Watch {}.counts_after }
+  if outcomes.latest(state, name, job, now) is some(latest) {
+    watch.counts_after = max(watch.counts_after, latest.time())
+  }
+
+  state.watches.put(name, Watch { ..watch, reviewed_at: now, next_review: now })
 }
 
 // Reviews a job that has a new run.
@@ -28,6 +77,7 @@ pub fn review_run(edit state: State, edit tx: Tx, name: Str, started_at: Moment)
 
 // Reviews a job that has just been saved.
 pub fn review_definition(edit state: State, edit tx: Tx, name: Str, was_paused: Bool) {
+  follow_clock(edit state, name, tx.now)
   if was_paused {
     state.watches.put(name, Watch { ..state.watch(name), counts_after: tx.now })
   }

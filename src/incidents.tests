@@ -1,6 +1,8 @@
 import tasks
 import server/scenarios { TestClient, becomes_true, kill, move_clock, start }
-import ./scenes { job_json, open_incident, send_exit, send_log, skip_to, times_in, with_job }
+import ./scenes {
+  incidents_at, job_json, open_incident, send_exit, send_log, skip_to, times_in, with_job,
+}
 
 fn save(person: TestClient, paused: Bool = false, grace: Duration = 10m) -> Text {
   person.put("/jobs/backup", job_json("@hourly", paused: paused, grace: grace)).json_at("incident")
@@ -126,5 +128,84 @@ test "of runs that are sent at once, the one that started last decides" with sce
     })
 
     expect (open_incident(admin) == "none") == (code == 0)
+  })
+}
+
+type Ending = real_run | wrong_run | pause
+
+test "once a clock that was ahead is corrected, a real miss opens an incident" with scenarios {
+  with_job("@hourly", (admin, db1) => {
+    skip_to("03-01T15:30:00")
+    expect open_incident(admin) == "missed 10:00:00 null"
+    match each(Ending.all) {
+      :real_run => {}
+      :wrong_run => _ = send_exit(db1, "03-01T15:30:00", 0)
+      :pause => for paused in [true, false] { _ = save(admin, paused) }
+    }
+
+    if each(false, true) { kill() }
+    skip_to("03-01T09:30:00")
+    start([])
+    skip_to("03-01T10:00:02")
+    _ = send_exit(db1, "03-01T10:00:02", 0)
+    expect open_incident(admin) == "none"
+    skip_to("03-01T11:09:00")
+    expect open_incident(admin) == "none"
+    skip_to("03-01T11:10:00")
+    expect incidents_at(admin).size == 2 and open_incident(admin) == "missed 11:00:00 null"
+  })
+}
+
+test "a miss opens an incident even if nothing is sent after the clock is corrected"
+    with scenarios {
+  with_job("@hourly", (admin, db1) => {
+    skip_to("03-01T15:30:00")
+    if each(false, true) {
+      _ = send_exit(db1, "03-01T15:30:00", 0)
+    } else {
+      for paused in [true, false] { _ = save(admin, paused) }
+    }
+
+    skip_to("03-01T{each("09:30", "10:05")}:00")
+    expect open_incident(admin) == "none"
+    skip_to("03-01T10:10:00")
+    expect open_incident(admin) == "missed 10:00:00 null"
+  })
+}
+
+test "a run that fails just as the clock is corrected opens an incident" with scenarios {
+  with_job("@daily", (admin, db1) => {
+    skip_to("03-01T15:30:00")
+    _ = send_exit(db1, "03-01T15:30:00", 0)
+    move_clock(-6h)
+    _ = send_exit(db1, "03-01T09:20:00", 4)
+    expect open_incident(admin) == "failed 09:20:00 4"
+  })
+}
+
+test "setting the clock back neither closes an incident nor opens one for an old failure"
+    with scenarios {
+  with_job("@hourly", (admin, db1) => {
+    _ = send_exit(db1, "03-01T09:00:00", 0)
+    skip_to("03-01T10:40:00")
+    if each(false, true) { _ = send_exit(db1, "03-01T10:40:00", 0) }
+    incidents = admin.get("/incidents").body
+    skip_to("03-01T{each("09:30", "10:20")}:00")
+    expect send_exit(db1, "03-01T09:00:00", 0).status() == 200
+    expect admin.get("/incidents").body == incidents
+    skip_to("03-01T10:45:00")
+    expect admin.get("/incidents").body == incidents
+  })
+}
+
+test "a failure that a clock which was behind had hidden has an incident once it's corrected"
+    with scenarios {
+  with_job("@daily", (admin, db1) => {
+    skip_to("03-01T11:00:00")
+    _ = send_exit(db1, "03-01T11:00:00", 2)
+    skip_to("03-01T09:30:00")
+    _ = send_exit(db1, "03-01T09:30:00", 0)
+    skip_to("03-01T11:05:00")
+    expect incidents_at(admin) == ["failed 11:00:00 2 open", "failed 11:00:00 2 run"]
   })
 }

@@ -115,6 +115,18 @@ pub fn Job.is_past_grace(self, slot: Moment, now: Moment) -> Bool {
     or @extensions.any(extension => slot + extension.earlier_grace <= extension.at <= now)
 }
 
+// The time from which this slot's grace period is over.
+pub fn Job.grace_end(self, slot: Moment) -> Moment {
+  claim every now: Moment { @is_past_grace(slot, now) == (result <= now) }
+
+  var end = slot + @grace()
+  for extension in @extensions {
+    if slot + extension.earlier_grace <= extension.at { end = min(end, extension.at) }
+  }
+
+  end
+}
+
 // Whether a run should have arrived by now for a slot at this time.
 pub fn Job.is_owed(self, slot: Moment, now: Moment) -> Bool {
   @is_past_grace(slot, now) and @schedule.has_slot(slot)

@@ -12,6 +12,7 @@ import server/members
 import server/saved_state
 import server/saved_state_disk
 import ./incident_lists
+import ./incidents
 import ./jobs
 import ./logs
 import ./machines
@@ -40,6 +41,7 @@ fn add_routes(edit router: http.Router<Text>) {
   logs.add_routes(edit router)
   missing.add_routes(edit router)
   incident_lists.add_routes(edit router)
+  incidents.add_reviews(edit router)
   pruning.add_nightly_work(edit router)
   router.health("/healthz", () => true)
 }

@@ -2,6 +2,7 @@
 // start or the slot's time, and a run wins a tie.
 import ./job { Job }
 import ./state { State }
+import ./uploads { max_clock_lead }
 
 // `since` is a missed slot, which has no exit code, or the start of a run that failed.
 pub data Failure { since: Moment, exit_code: Int? }
@@ -15,8 +16,10 @@ pub fn Outcome.time(self) -> Moment {
   }
 }
 
-fn last_run(state: State, name: Str) -> Outcome? {
-  for row in state.runs.all().under(name).reversed() {
+// A run that would be refused now as in the future isn't an outcome yet. If it was accepted while
+// the clock was ahead, it would otherwise hide every real outcome until its start really came.
+fn last_run(state: State, name: Str, now: Moment) -> Outcome? {
+  for row in state.runs.all().under(name).through((name, now + max_clock_lead)).reversed() {
     (started_at, exit_code) = (row.key().1, row.value().exit_code)
     if exit_code is none | some(0) { return :success(started_at) }
     return :failure(Failure { since: started_at, exit_code })
@@ -26,7 +29,7 @@ fn last_run(state: State, name: Str) -> Outcome? {
 }
 
 pub fn latest(state: State, name: Str, job: Job, now: Moment) -> Outcome? {
-  run = last_run(state, name)
+  run = last_run(state, name, now)
   for row in state.slots.all().under(name).through((name, now)).reversed() {
     slot = row.key().1
     if run is some(last) and slot <= last.time() { break }
@@ -38,22 +41,40 @@ pub fn latest(state: State, name: Str, job: Job, now: Moment) -> Outcome? {
   run
 }
 
-// The failure that breaks the job, of those after `after`. That's its last run if that failed, or
-// else the first slot that it has missed since.
-pub fn first_failure(state: State, name: Str, job: Job, after: Moment, now: Moment) -> Failure? {
-  run = last_run(state, name)
-  if run is some(:failure(failure)) and failure.since > after { return failure }
+// A job that's fine stays so until the time given, unless a run or a slot is recorded. There's only
+// such a time if the clock has been set back, so that what's recorded already lies ahead of it.
+pub type Health = broken(Failure) | fine_until(Moment?)
 
+// Looks for the failure that breaks the job, of those after `after`. That's its last run if that
+// failed, or else the first slot that it has missed since.
+pub fn health(state: State, name: Str, job: Job, after: Moment, now: Moment) -> Health {
+  run = last_run(state, name, now)
+  if run is some(:failure(failure)) and failure.since > after { return :broken(failure) }
+
+  next_run = next_run_counts_at(state, name, now)
   var passed = max(after, run?.time() else after)
   loop {
-    (time, is_missing) = try next_record(state, name, try job.schedule.next(passed))
-    if not job.is_past_grace(time, now) { return none }
+    slot = job.schedule.next(passed) else break
+    (time, is_missing) = next_record(state, name, slot) else break
+    grace_end = job.grace_end(time)
+    if now < grace_end { return :fine_until(min(grace_end, next_run else grace_end)) }
     if is_missing and job.schedule.has_slot(time) {
-      return Failure { since: time, exit_code: none }
+      return :broken(Failure { since: time, exit_code: none })
     }
 
     passed = time
   }
+
+  :fine_until(next_run)
+}
+
+// When the first run that isn't an outcome yet becomes one.
+fn next_run_counts_at(state: State, name: Str, now: Moment) -> Moment? {
+  for row in state.runs.all().under(name).after((name, now + max_clock_lead)) {
+    return row.key().1 - max_clock_lead
+  }
+
+  none
 }
 
 // The first recorded slot from this time on, and whether it's recorded as missing.

@@ -45,6 +45,9 @@ pub data Watch {
   incident: Text? = none,
   // Only a later failure opens one. At first, this is before any run can start.
   counts_after: Moment = Moment.epoch() - 1ms,
+  reviewed_at: Moment = Moment.epoch(),
+  // When it has to be reviewed again, even if nothing has changed.
+  next_review: Moment? = none,
 }
 
 pub data JobIndexes { checks: store.Due }
@@ -80,6 +83,15 @@ pub IncidentIndexes is store.Indexes<IncidentKey, Incident> {
   }
 }
 
+pub data WatchIndexes { reviewed_at: store.Index<Moment>, reviews: store.Due }
+
+pub WatchIndexes is store.Indexes<Text, Watch> {
+  fn add_keys(edit self, _name: Text, watch: Watch) {
+    @reviewed_at.add(watch.reviewed_at)
+    @reviews.add(watch.next_review)
+  }
+}
+
 pub data PruneIndexes { due: store.Due }
 
 pub PruneIndexes is store.Indexes<Text, Moment> {
@@ -94,7 +106,7 @@ pub type State {
   // The jobs that tonight's pruning hasn't finished with.
   pub to_prune: store.Table<Text, Moment, store.InMemory, PruneIndexes> = store.Table(),
   pub incidents: store.Table<IncidentKey, Incident, store.OnDisk, IncidentIndexes> = store.Table(),
-  pub watches: store.Table<Text, Watch> = store.Table(),
+  pub watches: store.Table<Text, Watch, store.InMemory, WatchIndexes> = store.Table(),
   // This is false in data from before jobs remembered when their grace periods were made longer.
   pub has_extensions: Bool = false,
 }

@@ -17,7 +17,7 @@ pub const quota = attachments.Options { max_bytes_per_owner: 64 << 30 }
 
 // How far a machine's clock may be ahead. Without a limit, one run from next year would fill a slot
 // that hasn't come, and pass for the job's newest until then.
-const max_clock_lead = 5m
+pub const max_clock_lead = 5m
 
 pub fn add_routes(edit router: http.Router<Text>) {
   options = http.Options {
@@ -61,6 +61,7 @@ fn upload(
       copy name
     },
     (state, tx, file) => {
+      incidents.follow_clock(edit state, name, tx.now)
       is_new = record_run(edit state, name, started_at, outcome.exit_code, file, tx.now)
       if is_new { incidents.review_run(edit state, edit tx, name, started_at) }
       http.json_of(if is_new { 201 } else { 200 }, runs.find(state, name, started_at))
