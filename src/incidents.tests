@@ -209,3 +209,15 @@ test "a failure that a clock which was behind had hidden has an incident once it
     expect incidents_at(admin) == ["failed 11:00:00 2 open", "failed 11:00:00 2 run"]
   })
 }
+
+test "the first miss is named, though a clock that was ahead had recorded a later one"
+    with scenarios {
+  with_job("@hourly", (admin, _) => {
+    skip_to("03-01T15:30:00")
+    _ = save(admin, paused: true)
+    skip_to("03-01T08:30:00")
+    _ = save(admin)
+    skip_to("03-01T10:30:00")
+    expect open_incident(admin) == "missed 09:00:00 null"
+  })
+}

@@ -53,16 +53,13 @@ pub fn health(state: State, name: Str, job: Job, after: Moment, now: Moment) -> 
 
   next_run = next_run_counts_at(state, name, now)
   var passed = max(after, run?.time() else after)
-  loop {
-    slot = job.schedule.next(passed) else break
-    (time, is_missing) = next_record(state, name, slot) else break
-    grace_end = job.grace_end(time)
+  while job.schedule.next(passed) is some(slot) {
+    // If this one hasn't been checked, any later one has to wait, since the first is wanted.
+    record = state.slots.get((name, slot)) else break
+    grace_end = job.grace_end(slot)
     if now < grace_end { return :fine_until(min(grace_end, next_run else grace_end)) }
-    if is_missing and job.schedule.has_slot(time) {
-      return :broken(Failure { since: time, exit_code: none })
-    }
-
-    passed = time
+    if record is :missing { return :broken(Failure { since: slot, exit_code: none }) }
+    passed = slot
   }
 
   :fine_until(next_run)
@@ -72,15 +69,6 @@ pub fn health(state: State, name: Str, job: Job, after: Moment, now: Moment) -> 
 fn next_run_counts_at(state: State, name: Str, now: Moment) -> Moment? {
   for row in state.runs.all().under(name).after((name, now + max_clock_lead)) {
     return row.key().1 - max_clock_lead
-  }
-
-  none
-}
-
-// The first recorded slot from this time on, and whether it's recorded as missing.
-fn next_record(state: State, name: Str, time: Moment) -> (Moment, Bool)? {
-  for row in state.slots.all().under(name).from((name, time)) {
-    return (row.key().1, row.value() is :missing)
   }
 
   none
