@@ -16,6 +16,32 @@ pub fn add_reviews(edit router: http.Router<Text>) {
   router.background(() => while tasks.sleep(2s) is :woke { notice_set_back() })
 }
 
+// A job in data from before incidents has no watch. It gets one in the same change as its incident,
+// so a start that's cut short goes on where it stopped.
+pub fn watch_older_jobs() {
+  for names in unwatched_jobs(database.state()).chunks(jobs_per_change) {
+    database.change(rules.no_caller(), (state, tx) => {
+      tx.allow_when_full()
+      for name in names { watch_older_job(edit state, edit tx, name) }
+    })
+  }
+}
+
+fn unwatched_jobs(state: State) -> List<Text> {
+  state.jobs.all().keys().filter(name => not state.watches.has(name))
+}
+
+fn watch_older_job(edit state: State, edit tx: Tx, name: Str) {
+  job = state.jobs.get(name) else panic("a job is never removed")
+  if state.watches.has(name) { return }
+  latest = outcomes.latest(state, name, job, tx.now)
+  if latest is some(:failure(failure)) and not job.definition.is_paused {
+    open(edit state, edit tx, name, failure)
+  }
+
+  review(edit state, edit tx, name)
+}
+
 // Nothing falls due when the clock is set back, so this has to look for that.
 fn notice_set_back() {
   if reviewed_after(database.state(), Clock.now()).is_empty() { return }

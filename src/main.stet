@@ -66,6 +66,7 @@ pub fn main() {
   with saved_state.Store = saved_state_disk.open(database, store_options) {
     people.add_admin()
     missing.upgrade_jobs()
+    incidents.watch_older_jobs()
     cores.each(config.core_count(port), _ => {
       http.serve(
         host,
