@@ -5,6 +5,7 @@ import server/http
 import server/jobs
 import server/rules
 import server/saved_state { Tx }
+import ./alerts
 import ./outcomes { Failure }
 import ./state { Closer, Closing, database, Incident, State, Watch }
 
@@ -113,13 +114,17 @@ pub fn review_definition(edit state: State, edit tx: Tx, name: Str, was_paused: 
 
 fn open(edit state: State, edit tx: Tx, name: Str, failure: Failure) {
   id = tx.new_id()
-  state.incidents.insert((name, id), Incident { opened_at: tx.now, failure, closing: none })
+  incident = Incident { opened_at: tx.now, failure, closing: none }
+  state.incidents.insert((name, id), incident)
   state.watches.put(name, Watch { ..state.watch(name), incident: id })
+  alerts.add(edit state, edit tx, (name, id), incident)
 }
 
 // Does nothing if the job has no open incident.
 fn close(edit state: State, edit tx: Tx, name: Str, closer: Closer) {
   (key, incident) = state.open_incident(name) else return
-  state.incidents.put(key, Incident { ..incident, closing: Closing { at: tx.now, closer } })
+  closed = Incident { ..incident, closing: Closing { at: tx.now, closer } }
+  state.incidents.put(key, closed)
   state.watches.put(name, Watch { ..state.watch(name), incident: none })
+  alerts.add(edit state, edit tx, key, closed)
 }

@@ -1,9 +1,11 @@
 // Cron Output Archive: stores the logs of scheduled jobs, finds the runs that never arrived, and
 // prunes old logs. NOTES.md lists the rules that must always hold.
 
+import client
 import cores
 import settings
 import system
+import web
 import server/auth
 import server/compression
 import server/config
@@ -11,6 +13,7 @@ import server/http
 import server/members
 import server/saved_state
 import server/saved_state_disk
+import ./alerts
 import ./incident_lists
 import ./incidents
 import ./jobs
@@ -25,7 +28,7 @@ import ./uploads
 
 claim never uses uploads.record_run except [uploads.upload]
 
-fn add_routes(edit router: http.Router<Text>) {
+fn add_routes(edit router: http.Router<Text>, receiver: web.Site?) {
   // A stranger can only log in, or ask whether the service is up.
   claim before http.Router.adds(_, route, _) {
     route.entry is :credential | :staff
@@ -42,6 +45,7 @@ fn add_routes(edit router: http.Router<Text>) {
   missing.add_routes(edit router)
   incident_lists.add_routes(edit router)
   incidents.add_reviews(edit router)
+  if receiver is some(site) { alerts.add_sending(edit router, site) }
   pruning.add_nightly_work(edit router)
   router.health("/healthz", () => true)
 }
@@ -54,6 +58,7 @@ pub fn main() {
   system.private_file_modes()  // so that this machine's other users can't read what it saves
   host = settings.host("HOST") else "127.0.0.1"
   port = settings.port("PORT") else 8080
+  receiver = alerts.receiver()
   http_config = http.Config {
     max_body: 65_536,
     staff_role: people.admin_role,
@@ -66,18 +71,21 @@ pub fn main() {
   with saved_state.Store = saved_state_disk.open(database, store_options) {
     people.add_admin()
     missing.upgrade_jobs()
+    alerts.set_enabled(receiver is not none)
     incidents.watch_older_jobs()
     cores.each(config.core_count(port), _ => {
-      http.serve(
-        host,
-        port,
-        http_config,
-        sign_in,
-        http.coded_errors,
-        add_routes,
-        store: database.upkeep(),
-        order: compression.Gzipped(),
-      )
+      with Http = client.new_pool() {
+        http.serve(
+          host,
+          port,
+          http_config,
+          sign_in,
+          http.coded_errors,
+          router => add_routes(edit router, receiver),
+          store: database.upkeep(),
+          order: compression.Gzipped(),
+        )
+      }
     })
   }
 }

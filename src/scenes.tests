@@ -2,7 +2,9 @@
 // starts on Monday 2027-03-01, just after 09:00 UTC.
 import json
 import time
-import server/scenarios { Reply, TestClient, anonymous, as_user, checkpoint, move_clock, wait }
+import server/scenarios {
+  Reply, TestClient, anonymous, as_user, checkpoint, move_clock, peer_address, wait,
+}
 import ./main
 
 pub fn with_server(scene: fn()) {
@@ -50,6 +52,16 @@ pub fn with_job(cron: Str, scene: fn(TestClient, TestClient)) {
     admin = log_in("admin")
     expect admin.put("/jobs/backup", job_json(cron)).status() == 201
     scene(admin, with_key("db1", add_key(admin, "db1")))
+  })
+}
+
+pub fn alert_setting() -> Text { "ALERT_URL={peer_address("receiver")}/hooks/s3cret" }
+
+// Like `with_job`, for an hourly job and a server that sends its alerts to the peer "receiver".
+pub fn with_alerts(scene: fn(TestClient, TestClient)) {
+  with_job("@hourly", (admin, db1) => {
+    scenarios.start([alert_setting()])
+    scene(admin, db1)
   })
 }
 

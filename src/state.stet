@@ -39,6 +39,13 @@ pub type Closer = run | pause
 pub data Closing { at: Moment, closer: Closer }
 pub data Incident { opened_at: Moment, failure: Failure, closing: Closing? }
 
+// An incident's key, and 0 for its opening or 1 for its closing. So a job's alerts are in order.
+pub type AlertKey = (Text, Text, Int)
+
+pub fn alert_key(key: IncidentKey, incident: Incident) -> AlertKey {
+  (key.0, key.1, if incident.closing is none { 0 } else { 1 })
+}
+
 // What's remembered of a job in order to open and close its incidents.
 pub data Watch {
   // The id of the one that's open.
@@ -107,6 +114,10 @@ pub type State {
   pub to_prune: store.Table<Text, Moment, store.InMemory, PruneIndexes> = store.Table(),
   pub incidents: store.Table<IncidentKey, Incident, store.OnDisk, IncidentIndexes> = store.Table(),
   pub watches: store.Table<Text, Watch, store.InMemory, WatchIndexes> = store.Table(),
+  // The bodies of the alerts that haven't been delivered or given up.
+  pub alerts: store.Table<AlertKey, Text, store.OnDisk> = store.Table(),
+  // Whether the service was last started with ALERT_URL.
+  pub makes_alerts: Bool = false,
   // This is false in data from before jobs remembered when their grace periods were made longer.
   pub has_extensions: Bool = false,
 }
@@ -188,8 +199,18 @@ pub State is saved_state.Stored {
 
   fn rules(before: State, after: State, edit tx: Tx) {
     // A new table won't compile until it's listed here.
-    State { jobs, slots, runs, logs, to_prune: _, incidents: _, watches: _, has_extensions: _ } =
-      after
+    State {
+      jobs,
+      slots,
+      runs,
+      logs,
+      to_prune: _,
+      incidents: _,
+      watches: _,
+      alerts: _,
+      makes_alerts: _,
+      has_extensions: _,
+    } = after
 
     jobs_stay = jobs.all_changes(before.jobs, (_, _, job) => job is not none)
     kept_jobs_stay = tx.keeps_rule("a job is never removed", jobs_stay)
