@@ -11,7 +11,7 @@ import server/jobs
 import server/rules
 import server/saved_state { Tx }
 import ./incident_lists { IncidentView }
-import ./state { alert_key, AlertKey, database, Incident, IncidentKey, State }
+import ./state { alert_key, database, Incident, IncidentKey, State }
 
 // Fails if ALERT_URL is set to something that can't be called.
 pub fn receiver() -> web.Site? {
@@ -72,13 +72,8 @@ Deliveries is jobs.Queue {
   Value = Delivery
 }
 
-fn first_alert(state: State, name: Str) -> (AlertKey, Text)? {
-  for row in state.alerts.all().under(name) { return (row.key(), row.value()) }
-  none
-}
-
 fn queue_first(state: State, edit tx: Tx, name: Str) {
-  (_, body) = first_alert(state, name) else return
+  (_, body) = state.first_alert(name) else return
   Deliveries {}.add(edit tx, name, Delivery { name, body })
 }
 
@@ -112,7 +107,7 @@ fn post(receiver: web.Site, job: jobs.Job<Delivery>) -> Ending {
 
 fn finish(edit state: State, edit tx: Tx, delivery: Delivery, ending: Ending) {
   tx.allow_when_full()
-  (key, _) = first_alert(state, delivery.name) else panic("an alert that's queued is waiting")
+  (key, _) = state.first_alert(delivery.name) else panic("an alert that's queued is waiting")
   if ending is :given_up {
     tx.log_after_commit("gave up on an alert after three days: job {key.0}, incident {key.1}")
   }

@@ -134,7 +134,15 @@ pub fn State.watch(self, name: Str) -> Watch { @watches.get(name) else Watch {} 
 // Returns the job's open incident, with its key.
 pub fn State.open_incident(self, name: Str) -> (IncidentKey, Incident)? {
   key: IncidentKey = (name, try @watch(name).incident)
-  (key, @incidents.get(key) else panic("an incident is never removed"))
+  incident = @incidents.get(key) else panic("an incident is never removed")
+  if incident.closing is not none { panic("a watch names an open incident") }
+  (key, incident)
+}
+
+// Returns the job's oldest waiting alert, with its body.
+pub fn State.first_alert(self, name: Str) -> (AlertKey, Text)? {
+  for row in @alerts.all().under(name) { return (row.key(), row.value()) }
+  none
 }
 
 fn State.has_newer_log(self, key: RunKey) -> Bool {
@@ -205,10 +213,10 @@ pub State is saved_state.Stored {
       runs,
       logs,
       to_prune: _,
-      incidents: _,
-      watches: _,
-      alerts: _,
-      makes_alerts: _,
+      incidents,
+      watches,
+      alerts,
+      makes_alerts,
       has_extensions: _,
     } = after
 
@@ -275,6 +283,61 @@ pub State is saved_state.Stored {
 
     kept_newest_log_stays = tx.keeps_rule("a job's newest log is never deleted", newest_log_stays)
     proved require kept_newest_log_stays
+
+    incidents_only_close = incidents.all_changes(before.incidents, (_, old_incident, incident) => {
+      some(later) = incident else return false
+      earlier = old_incident else return later.closing is none
+      earlier == Incident { ..later, closing: none }
+    })
+
+    kept_incidents_only_close =
+      tx.keeps_rule("an incident can only go from open to closed", incidents_only_close)
+    proved require kept_incidents_only_close
+
+    // A watch names one incident, so with these two a job can't have a second that's open.
+    open_is_watched = incidents.all_changes(before.incidents, ((name, id), _, incident) => {
+      (incident?.closing is none) == (after.watch(name).incident == some(id))
+    })
+
+    kept_open_is_watched = tx.keeps_rule("a watch names its job's open incident", open_is_watched)
+    proved require kept_open_is_watched
+
+    watched_until_closed = watches.all_changes(before.watches, (name, old_watch, watch) => {
+      id = old_watch?.incident else return true
+      watch?.incident == some(id) or incidents.get((name, id))?.closing is not none
+    })
+
+    kept_watched_until_closed =
+      tx.keeps_rule("an incident is watched until it's closed", watched_until_closed)
+    proved require kept_watched_until_closed
+
+    events_have_alerts = incidents.all_changes(before.incidents, (key, _, incident) => {
+      not makes_alerts or (incident is some(it) and alerts.has(alert_key(key, it)))
+    })
+
+    kept_events_have_alerts =
+      tx.keeps_rule("each opening and closing makes an alert", events_have_alerts)
+    proved require kept_events_have_alerts
+
+    alerts_have_events = alerts.all_changes(before.alerts, (key, old_body, body) => {
+      if body is none { return true }
+      incident = incidents.get((key.0, key.1)) else return false
+      makes_alerts
+        and old_body is none
+        and key == alert_key((key.0, key.1), incident)
+        and before.incidents.get((key.0, key.1)) != some(incident)
+    })
+
+    kept_alerts_have_events =
+      tx.keeps_rule("an alert is made once, with its opening or closing", alerts_have_events)
+    proved require kept_alerts_have_events
+
+    alerts_go_in_order = alerts.all_changes(before.alerts, (key, _, body) => {
+      body is not none or (before.first_alert(key.0) is some((first, _)) and first == key)
+    })
+
+    kept_alerts_go_in_order = tx.keeps_rule("a job's oldest alert goes first", alerts_go_in_order)
+    proved require kept_alerts_go_in_order
 
     // Each night's pruning begins with one change that has a row for every job.
     tx.guard_rule(

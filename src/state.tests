@@ -2,6 +2,7 @@
 // would notice if a rule were weakened or removed.
 import ./cron { at, valid }
 import ./job { Definition }
+import ./outcomes { Failure }
 import ./retention { Policy }
 
 fn hour(n: Int) -> Moment { at("2027-03-01T00:00:00Z") + 1h * n }
@@ -36,8 +37,24 @@ fn add_run(edit state: State, name: Str, started_at: Moment, slot: Moment?) {
 
 fn log_filed_at(filed_at: Moment) -> KeptLog { KeptLog { file: attachments.fake_file(), filed_at } }
 
+const incident_history: List<(Text, Closer?)> = [("1", none), ("1", :run), ("2", none)]
+
+// Opens or closes an incident, as the server does.
+fn put_incident(edit state: State, name: Str, id: Str, closer: Closer?) {
+  incident = Incident {
+    opened_at: hour(3),
+    failure: Failure { since: hour(3), exit_code: none },
+    closing: closer.map(it => Closing { at: hour(4), closer: it }),
+  }
+
+  state.incidents.put((name, id), incident)
+  state.watches.put(name, Watch { incident: if closer is none { id } else { none } })
+  state.alerts.put(alert_key((name, id), incident), "body")
+}
+
 // Returns the rule that this edit breaks at 04:10. Job "a" has filled 01:00 and 02:00 and missed
-// 03:00, and job "b" has one log.
+// 03:00. It has a closed incident "1" and an open one "2", and their three alerts are waiting. Job
+// "b" has one log.
 fn broken_rule(make_edit: fn(edit State)) -> Text {
   var before = State {}
   for name in ["a", "b"] { before.jobs.insert(name, hourly_job()) }
@@ -48,6 +65,8 @@ fn broken_rule(make_edit: fn(edit State)) -> Text {
 
   before.slots.insert(("a", hour(3)), :missing)
   add_run(edit before, "b", hour(0), none)
+  before.makes_alerts = true
+  for (id, closer) in incident_history { put_incident(edit before, "a", id, closer) }
 
   var after = copy before, tx = saved_state.fake_tx("", hour(4) + 10m)
   make_edit(edit after)
@@ -121,4 +140,49 @@ test "there are at most 10,000 jobs" {
   expect broken_rule(state => for n in 2..10_000 { state.jobs.insert("{n}", job) }) == "none"
   expect broken_rule(state => for n in 2..10_001 { state.jobs.insert("{n}", job) })
     .contains("too many")
+}
+
+test "an incident can only go from open to closed" {
+  expect broken_rule(state => put_incident(edit state, "b", "3", none)) == "none"
+  expect broken_rule(state => put_incident(edit state, "a", "2", each(Closer.all))) == "none"
+
+  rule = "from open to closed"
+  id = each("1", "2")
+  expect broken_rule(state => state.incidents.remove(("a", id))).contains(rule)
+  expect broken_rule(state => _ = state.incidents.update(("a", id), it => it.opened_at += 1s))
+    .contains(rule)
+  expect broken_rule(state => put_incident(edit state, "a", "1", each<Closer?>(none, :pause)))
+    .contains(rule)
+}
+
+test "a job can't have a second open incident" {
+  expect broken_rule(state => put_incident(edit state, "a", "3", none))
+    .contains("until it's closed")
+  expect broken_rule(state => state.watches.remove("a")).contains("until it's closed")
+  expect broken_rule(state => {
+    put_incident(edit state, "a", "3", none)
+    state.watches.put("a", Watch { incident: "2" })
+  }).contains("a watch names")
+}
+
+test "each opening and closing makes one alert, if alerts are on" {
+  (name, id, closer) = each<(Str, Str, Closer?)>(("b", "3", none), ("a", "2", :run))
+  (is_on, has_alert) = (each(true, false), each(true, false))
+  broken = broken_rule(state => {
+    state.makes_alerts = is_on
+    put_incident(edit state, name, id, closer)
+    if not has_alert {
+      state.alerts.remove((name, id, if closer is none { 0 } else { 1 }))
+    }
+  })
+
+  expect if is_on == has_alert { broken == "none" } else { broken.contains("an alert") }
+  expect broken_rule(state => state.alerts.put(("a", "2", each(0, 1)), "other"))
+    .contains("made once")
+}
+
+test "a job's oldest alert goes first" {
+  expect broken_rule(state => state.alerts.remove(("a", "1", 0))) == "none"
+  expect broken_rule(state => state.alerts.remove(each<AlertKey>(("a", "1", 1), ("a", "2", 0))))
+    .contains("oldest alert")
 }
