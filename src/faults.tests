@@ -7,9 +7,12 @@
 import sim { FaultKind }
 import tasks
 import server/scenarios {
-  becomes_true, DiskFault, count_files_containing, power_loss, set_disk_fault, wait,
+  becomes_true, checkpoint, DiskFault, count_files_containing, power_loss, set_disk_fault, wait,
 }
-import ./scenes { run_path, send_log, skip_to, times_in, with_job }
+import ./scenes {
+  alerts_since, incidents_at, run_path, send_exit, send_log, skip_to, times_in, with_alerts,
+  with_job,
+}
 
 const crashes: List<FaultKind> = [:crash, :power_loss, :torn_power_loss]
 const full_disk: List<FaultKind> = [:disk_full]
@@ -109,4 +112,38 @@ test "midnight's work outlasts every other fault" with scenarios {
 
 test "midnight's work outlasts crashes on a failing disk" with scenarios {
   pass_midnight(only: crashes, disk: :error_after(each(0, 1)))
+}
+
+// A missed slot opens one incident and a run closes it, and their two alerts are sent in order.
+fn break_and_recover(only: [FaultKind] = FaultKind.all, except: [FaultKind] = []) {
+  with_alerts((admin, db1) => {
+    skip_to("03-01T10:09:54")
+    since = checkpoint()
+    simulate(only, except, () => {
+      wait(3s)
+      missing = admin.get("/missing")
+      if missing.end is :status(200) and missing.contains("backup") {
+        _ = send_exit(db1, "03-01T10:10:00", 0)
+        wait(1s)
+      }
+    })
+
+    expect becomes_true(2m, () => incidents_at(admin).size == 1)
+    _ = send_exit(db1, "03-01T10:10:00", 0)
+    expect becomes_true(10m, () => alerts_since(since).size == 2)
+
+    power_loss()
+    scenarios.start([])
+    wait(3s)
+    expect incidents_at(admin) == ["missed 10:00:00 null run"]
+    expect alerts_since(since) == ["backup opened", "backup closed"]
+  })
+}
+
+test "alerts outlast crashes mixed with other faults" with scenarios { break_and_recover() }
+test "alerts outlast crashes" with scenarios { break_and_recover(only: crashes) }
+test "alerts outlast a full disk" with scenarios { break_and_recover(only: full_disk) }
+
+test "alerts outlast every other fault" with scenarios {
+  break_and_recover(except: crashes + full_disk)
 }

@@ -2,12 +2,14 @@
 import server/rules
 import server/saved_state
 import server/saved_state_disk
-import server/scenarios { TestClient, kill, start, wait }
+import server/scenarios { TestClient, checkpoint, kill, start, wait }
 import ./cron
 import ./job { Definition, Job }
 import ./main
 import ./missing
-import ./scenes { add_key, incidents_at, job_json, log_in, open_incident, skip_to, with_key }
+import ./scenes {
+  alert_setting, add_key, incidents_at, job_json, log_in, open_incident, skip_to, with_key,
+}
 import ./state { database }
 
 // With OLDER set, this first leaves the data as an older release would have.
@@ -23,6 +25,7 @@ fn main_on_older_data() -> u8 {
 // only leaves "paused" paused, from now on.
 fn make_older() {
   with saved_state.Store = saved_state_disk.open(database) {
+    if not database.state().job("failed").definition.is_paused { return }  // It's been done.
     database.change(rules.no_caller(), (state, tx) => {
       for name in state.jobs.all().keys() {
         definition = Definition { ..state.job(name).definition, is_paused: false }
@@ -75,5 +78,22 @@ test "the first start opens an incident for each unpaused job's latest outcome, 
     expect admin.get("/incidents").body == incidents
     skip_to("03-01T12:10:00")
     expect open_incident(admin, "recovered") == "missed 12:00:00 null"
+  })
+}
+
+test "each of those incidents makes one alert, even if the first start crashes" with scenarios {
+  set_time_limit(120s)
+  with_older_data(admin => {
+    since = checkpoint()
+    simulate(only: [:crash, :power_loss, :torn_power_loss], () => {
+      start(["OLDER=yes", alert_setting()])
+    })
+
+    wait(5s)
+    start([])
+    wait(5s)
+    expect incidents_at(admin) == ["missed 11:00:00 null open", "failed 11:20:00 2 open"]
+    bodies = Set.of(since.outgoing_calls("POST").map(call => copy call.body))
+    expect bodies.size == 2 and bodies.all(body => body.contains(`"event":"opened"`))
   })
 }

@@ -65,6 +65,16 @@ pub fn with_alerts(scene: fn(TestClient, TestClient)) {
   })
 }
 
+// The job and event of each alert that was sent, leaving out a try that repeats the one before.
+pub fn alerts_since(since: scenarios.Checkpoint) -> List<Text> {
+  var bodies = since.outgoing_calls("POST").map(call => copy call.body)
+  bodies.dedup()
+  bodies.map(body => {
+    alert = json.parse(body)
+    "{alert.at("incident").at("job").text()} {alert.at("event").text()}"
+  })
+}
+
 // The path of a run of "backup", for a start such as "03-01T10:00:02" in 2027.
 pub fn run_path(start: Str) -> Text { "/jobs/backup/runs/2027-{start}Z" }
 
