@@ -7,7 +7,7 @@ import server/rules
 import server/saved_state { Tx }
 import ./alerts
 import ./outcomes { Failure }
-import ./state { Closer, Closing, database, Incident, State, Watch }
+import ./state { Closer, Closing, database, Incident, IncidentKey, State, Watch }
 
 // Other writers wait for a change, so many jobs are handled in several.
 const jobs_per_change = 200
@@ -23,7 +23,28 @@ pub fn watch_older_jobs() {
   for names in unwatched_jobs(database.state()).chunks(jobs_per_change) {
     database.change(rules.no_caller(), (state, tx) => {
       tx.allow_when_full()
-      for name in names { watch_older_job(edit state, edit tx, name) }
+      spec before = state
+      for name in names {
+        invariant identical(state.jobs, before.jobs)
+          and identical(state.runs, before.runs)
+          and identical(state.slots, before.slots)
+        invariant every other: Text {
+          if before.watches.row(other) is not none {
+            state.watches.row(other) == before.watches.row(other)
+          } else {
+            state.watch(other).counts_after == Watch {}.counts_after or tx.now < Moment.epoch()
+          }
+        }
+
+        invariant every key: IncidentKey {
+          if before.incidents.row(key) is none and state.incidents.row(key) is some(incident) {
+            before.watches.row(key.0) is none
+              and outcomes.stands(before, key.0, incident.failure, tx.now)
+          }
+        }
+
+        watch_older_job(edit state, edit tx, name)
+      }
     })
   }
 }
@@ -33,6 +54,23 @@ fn unwatched_jobs(state: State) -> List<Text> {
 }
 
 fn watch_older_job(edit state: State, edit tx: Tx, name: Str) {
+  claim if (old state).watches.row(name) is not none {
+    identical(state, old state)
+  } else {
+    state.watch(name).counts_after == Watch {}.counts_after or tx.now < Moment.epoch()
+  }
+
+  claim every other: Text {
+    other == name or state.watches.row(other) == (old state).watches.row(other)
+  }
+
+  claim every key: IncidentKey {
+    state.incidents.row(key) == (old state).incidents.row(key)
+      or (key.0 == name
+        and state.incidents.row(key) is some(incident)
+        and outcomes.stands(old state, name, incident.failure, tx.now))
+  }
+
   job = state.jobs.get(name) else panic("a job is never removed")
   if state.watches.has(name) { return }
   latest = outcomes.latest(state, name, job, tx.now)
@@ -60,6 +98,15 @@ fn reviewed_after(state: State, now: Moment) -> List<Text> {
 
 // Call this in each change to a job, its runs or its slots.
 pub fn review(edit state: State, edit tx: Tx, name: Str) {
+  // No failure is without an incident, now or at any time before the next review.
+  claim every time: Moment {
+    if time >= tx.now
+        and (state.watch(name).next_review is none
+          or state.watch(name).next_review is some(next) and time < next) {
+      not outcomes.lacks_incident(state, name, time)
+    }
+  }
+
   follow_clock(edit state, name, tx.now)
   job = state.jobs.get(name) else panic("a job that's reviewed is there")
   watch = state.watch(name)
@@ -105,7 +152,7 @@ pub fn review_run(edit state: State, edit tx: Tx, name: Str, started_at: Moment)
 // Reviews a job that has just been saved.
 pub fn review_definition(edit state: State, edit tx: Tx, name: Str, was_paused: Bool) {
   follow_clock(edit state, name, tx.now)
-  if was_paused {
+  if was_paused and not state.job(name).definition.is_paused {
     state.watches.put(name, Watch { ..state.watch(name), counts_after: tx.now })
   }
 

@@ -178,7 +178,7 @@ pub spec fn State.has_log(self, name: Str, log: FiledLog) -> Bool {
   @logs.row((name, log.started_at)) is some(row) and row.filed_at == log.filed_at
 }
 
-spec fn State.has_slot(self, key: SlotKey) -> Bool {
+pub spec fn State.has_slot(self, key: SlotKey) -> Bool {
   @jobs.row(key.0) is some(job) and job.schedule.has_slot(key.1)
 }
 
@@ -199,6 +199,27 @@ spec fn State.records_checked_slots(self) -> Bool {
 }
 
 pub proof fn new_state_records_checked_slots() { claim State {}.records_checked_slots() }
+
+spec fn State.is_paused(self, name: Str) -> Bool { @jobs.row(name)?.definition.is_paused == true }
+
+spec fn State.is_open(self, key: IncidentKey) -> Bool {
+  @incidents.row(key) is some(incident) and incident.closing is none
+}
+
+// A job's watch names just its open incident, so there's at most one. A paused job has none.
+spec fn State.watches_open_incidents(self) -> Bool {
+  (every key: IncidentKey { @is_open(key) == (@watch(key.0).incident == some(key.1)) })
+    and every name: Text {
+      if @is_paused(name) { @watch(name).incident is none }
+    }
+}
+
+pub proof fn new_state_watches_open_incidents() { claim State {}.watches_open_incidents() }
+
+pub proof fn one_open_incident(state: State, name: Text, first: Text, second: Text) {
+  require state.watches_open_incidents()
+  claim if state.is_open((name, first)) and state.is_open((name, second)) { first == second }
+}
 
 pub State is saved_state.Stored {
   keeps_members = true
@@ -364,6 +385,55 @@ pub State is saved_state.Stored {
       }
 
       proved require if before.records_checked_slots() { after.records_checked_slots() }
+
+      proved require if before.watches_open_incidents() { after.watches_open_incidents() }
+
+      // There are no false alarms: an incident only opens for a failure that no run has followed.
+      proved require every key: IncidentKey {
+        if before.incidents.row(key) is none and incidents.row(key) is some(incident) {
+          outcomes.stands(after, key.0, incident.failure, tx.now)
+            and (before.watches.row(key.0) is none
+              or incident.failure.since > after.watch(key.0).counts_after)
+        }
+      }
+
+      // An incident closes for just two reasons, and a success that's the latest outcome closes it.
+      proved require every key: IncidentKey {
+        if before.is_open(key) and incidents.row(key)?.closing is some(closing) {
+          match closing.closer {
+            :pause => after.is_paused(key.0)
+            :run => any start: Moment {
+              before.runs.row((key.0, start)) is none
+                and outcomes.has_recovered(after, key.0, start, tx.now)
+            }
+          }
+        }
+      }
+
+      proved require every key: RunKey {
+        if before.runs.row(key) is none and outcomes.has_recovered(after, key.0, key.1, tx.now) {
+          after.watch(key.0).incident is none
+        }
+      }
+
+      // Which failures count only changes when a job is resumed, or the clock has been set back.
+      proved require every name: Text {
+        (old_watch, watch) = (before.watch(name), after.watch(name))
+        if before.is_paused(name) and not after.is_paused(name) {
+          watch.counts_after == tx.now
+        } else {
+          watch.counts_after == old_watch.counts_after or old_watch.reviewed_at > tx.now
+        }
+      }
+
+      // No change to a job's runs, slots or definition leaves a failure without its incident.
+      proved require every key: RunKey {
+        if runs.row(key) != before.runs.row(key)
+            or slots.row(key) != before.slots.row(key)
+            or jobs.row(key.0)?.definition != before.jobs.row(key.0)?.definition {
+          not outcomes.lacks_incident(after, key.0, tx.now)
+        }
+      }
     }
   }
 }
