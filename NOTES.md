@@ -68,6 +68,9 @@
   paused. No other change to the job closes one.
 - A paused job opens no incident. Once it's resumed, only a slot or a start after that moment
   counts, however late an earlier one goes missing or is uploaded.
+- Setting the clock back closes no incident. The failures that count from then on are those after
+  the job's latest outcome at the time that the clock then shows, even if the job was resumed at a
+  time that now lies ahead.
 - At the first start on data from before incidents, each unpaused job whose latest outcome is a
   failure gets an incident for that failure, even if others came just before it.
 - An alert is delivered by any 2xx within 30 seconds, and a redirect isn't followed. Otherwise it's

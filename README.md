@@ -2,7 +2,8 @@
 
 An HTTP service that stores the log of each run of your cron jobs. It matches every run to its slot
 in the job's schedule, lists the slots that passed with no run, and prunes old logs each night,
-keeping the newest of each recent day, week and month. All times are in UTC.
+keeping the newest of each recent day, week and month. It tells you once when a job breaks, and once
+when it recovers. All times are in UTC.
 
 ## Running it
 Build it with `stet build`, and start it with the first admin's name and password:
@@ -10,8 +11,9 @@ Build it with `stet build`, and start it with the first admin's name and passwor
     ADMIN_NAME=admin ADMIN_PASSWORD='a long password' tmp/main
 
 It listens on `HOST` and `PORT` (127.0.0.1:8080), and keeps its data in `DATA` (data/). To serve
-other machines, put it behind TLS and list its names in `HOSTS`. Now log in, define a job, and make
-a key for the machine that runs it:
+other machines, put it behind TLS and list its names in `HOSTS`. If you copy the program, copy the
+`stet-tls-…` file that's beside it too, since it won't start without that. Now log in, define a job,
+and make a key for the machine that runs it:
 
     export ARCHIVE_URL=http://127.0.0.1:8080 ARCHIVE_KEY_FILE=$HOME/.archive-key
     token=$(curl -s $ARCHIVE_URL/login --json '{"name": "admin", "password": "a long password"}' |
@@ -34,16 +36,34 @@ mail. Of a log over 256 MiB, it keeps the first and last 100 MiB. A job with no 
     api /jobs/backup/runs/$started_at/log
     api /missing
 
+## Incidents and alerts
+An incident opens when a job's latest outcome is a missed slot, or a run whose exit code isn't 0.
+It stays open through further failures, and closes when a success becomes the latest outcome or the
+job is paused. If you set `ALERT_URL` to an http or https address, each opening and closing is
+posted there:
+
+    {"id": "…", "event": "opened", "machine": "db1",
+     "text": "Job backup on db1 missed its run at 2027-03-01T02:00:00.000Z.",
+     "incident": {"id": "…", "job": "backup", "opened_at": "2027-03-01T02:30:00.004Z",
+       "cause": "missed", "since": "2027-03-01T02:00:00.000Z", "exit_code": null,
+       "closed_at": null, "closed_by": null}}
+
+`event` is `opened` or `closed`, `cause` is `missed` or `failed`, and `closed_by` is `run` or
+`pause`. An alert is tried until it gets a 2xx, for up to three days, and a job's alerts go in order.
+One can arrive twice, as when the reply is lost, so use its `id` to drop a repeat. An invalid address
+stops the start. Without one, incidents still work, and no alerts are saved up.
+
 ## Routes
 | Route | Caller | What it does |
 |-|-|-|
 | `PUT /jobs/:name` | person | Creates or replaces a job: `machine`, `cron`, `keep`, and optionally `grace_seconds` (3600) and `paused` (false) |
-| `GET /jobs`, `/jobs/:name` | person | Shows jobs, each with its `next_slot`, and `overdue` if it has missed a slot and filled none since |
+| `GET /jobs`, `/jobs/:name` | person | Shows jobs, each with its `next_slot`, its open `incident`, its `last_run`, and `overdue` if it has missed a slot and filled none since |
 | `PUT /jobs/:name/runs/:started_at` | machine | Uploads the body as a run's log, with an optional `?exit_code=` |
 | `GET /jobs/:name/runs`, `/jobs/:name/runs/:started_at` | person | Shows the history, including the runs whose logs were pruned |
 | `GET /jobs/:name/logs` | person | Lists the runs whose logs are kept |
 | `GET /jobs/:name/runs/:started_at/log` | person | Downloads a log, exactly as it was uploaded. A pruned one gets 410 |
 | `GET /missing`, `/jobs/:name/missing` | person | Lists the missing slots, or with `?since=` those from that time on |
+| `GET /incidents`, `/jobs/:name/incidents` | person | Lists incidents, most recently opened first, or with `?open=true` just the open ones |
 | `POST /login`, `/logout`, `/password` | person | Logs in with `name` and `password`, logs out, or replaces `password` with `new_password` |
 | `GET`, `POST /people`; `DELETE /people/:id` | admin | Lists people, adds one with a `name` and `password`, or removes one |
 | `GET`, `POST /machines/:name/keys`; `DELETE …/:id` | admin | Lists a machine's keys, makes one given the admin's `password` and an optional `label`, or revokes one |
@@ -65,6 +85,15 @@ and replaces whatever the job had after that time.
 
 Slots that a wrong clock passed stay in the store, and the lists skip those that the job no longer
 has. That adds about a second for each half a million.
+
+**An incident that a wrong clock opened may stay open until the job's next success,** and its alert
+isn't taken back. Once the clock is corrected, a new miss or a failed run opens one as usual.
+- Setting the clock back closes no incident, and opens none for a failure that had come by the time
+  that it then shows. So a failure that the wrong clock had hidden, behind a run or a resume with a
+  wrong time, gets none, though the next one does.
+- A run that's over five minutes ahead of the clock isn't an outcome until its time comes, though
+  it's still the job's `last_run`.
+- An alert's three days go by the clock, so a jump ahead can give up one that's failing sooner.
 
 ## What's proved, and what isn't
 The proofs take the word of Stet's libraries for the store and the calendar, and times are those of
@@ -97,6 +126,22 @@ the server's clock.
   moves on, passing over no slot. Starting from an empty store, every slot that counts as checked is
   recorded as filled or missing. That the check runs when it's due is only tested.
 
+**Proved of incidents and alerts:**
+- Starting from no incidents, a job never has two that are open, and a paused job has none.
+- An incident is never removed, and its only change is to close, once.
+- An incident only opens for a listed slot or a failed run that no run has followed. After a resume,
+  that has to be later than the resume, unless the clock has been set back since. That it's the
+  first of several slots, or the latest failure in older data, is only tested.
+- An incident only closes when its job is paused, or a success is uploaded that's the latest
+  outcome. Either always closes it.
+- No change that saves a run, a slot or a definition leaves an unpaused job with such a failure and
+  no open incident, though a missed slot may wait for an earlier one to be checked. Which failures
+  count after the clock is set back, and that they then get their incidents, is only tested.
+- While alerts are on, each opening and closing saves exactly one in the same change, and nothing
+  else saves one. A saved alert is never changed, and a job's are removed oldest first. That
+  `ALERT_URL` turns them on, what they say, and that each is sent in its turn and only removed once
+  it's delivered or given up are only tested.
+
 **Proved of pruning:**
 - Each log is filed under its run's slot, or under its start if it has none, and stays so.
 - Retention keeps a job's newest log, and the newest of each of the latest days, weeks and months
@@ -118,8 +163,8 @@ the server's clock.
 **Checked on every change:** there are at most 10,000 jobs.
 
 **Only tested:**
-- Reading requests and writing replies, including the lists of runs, logs and missing slots,
-  `overdue` and downloads.
+- Reading requests and writing replies, including the lists of runs, logs, missing slots and
+  incidents, `overdue`, `last_run` and downloads.
 - That the wrapper stores or prints all that a job writes, or both ends of a log over 256 MiB, and
   that it retries when a connection breaks. Its tests need python3.
 - That the slots which a longer grace period had left listed in older data stay listed.
@@ -128,6 +173,9 @@ the server's clock.
 - That accepted runs and midnight's work survive crashes, power failures, and a full or failing
   disk. `stet test --thorough` tries every single fault that the simulator has for those scenes, and
   a sample of crashes together with a full or failing disk.
+- That incidents and alerts survive those too, and a receiver that fails. Of those scenes' faults,
+  it tries a sample.
+- That no alert holds any of a log, and that the path of `ALERT_URL` isn't logged.
 
-Missing slots and pruning are also compared with plain models, with late uploads, with grace
-periods and counts that change along the way, and for missing slots, with a clock that jumps.
+Missing slots, incidents and pruning are also compared with plain models, with late uploads, with
+grace periods and counts that change along the way, and for the first two, with a clock that jumps.
