@@ -49,9 +49,9 @@ posted there:
        "closed_at": null, "closed_by": null}}
 
 `event` is `opened` or `closed`, `cause` is `missed` or `failed`, and `closed_by` is `run` or
-`pause`. An alert is tried until it gets a 2xx, for up to three days, and a job's alerts go in order.
-One can arrive twice, as when the reply is lost, so use its `id` to drop a repeat. An invalid address
-stops the start. Without one, incidents still work, and no alerts are saved up.
+`pause`. An alert is tried until it gets a 2xx, for up to three days, and a job's alerts go in
+order. One can arrive twice, as when the reply is lost, so use its `id` to drop a repeat. An invalid
+address stops the start. Without one, incidents still work, and no alerts are saved up.
 
 ## Routes
 | Route | Caller | What it does |

@@ -59,7 +59,9 @@ class Alerts(unittest.TestCase):
         for address in ["chat", "ftp://chat", "http://", "http://chat:99999", "http://chat/a/.."]:
             with self.subTest(address):
                 env = {**settings(f"{address}/s3cret"), "DATA": "unused"}
-                run = subprocess.run(os.environ["PROGRAM"], env=env, capture_output=True, timeout=60)
+                run = subprocess.run(
+                    os.environ["PROGRAM"], env=env, capture_output=True, timeout=60
+                )
                 self.assertEqual(run.returncode, 2)
                 self.assertIn(b"ALERT_URL", run.stderr)
                 self.assertNotIn(b"s3cret", run.stdout + run.stderr)
