@@ -1,13 +1,10 @@
 # Notes
 
 ## Open questions about the spec
-1. Is a run an outcome if its start is far in the future, as after a clock that was ahead is
-   corrected? By its start it would stay the latest, so a success would hide every real miss until
-   then. For now it's no outcome until its start is within five minutes of the clock.
-2. Should a job in older data get an incident for a failure from before it was last resumed? For now
-   it does, since the ticket says "each unpaused job", and older data doesn't record resuming.
-3. Should alerts that are already waiting be dropped by a start without `ALERT_URL`? For now they're
-   kept, and are sent when the setting is back.
+1. Should an admin be able to delete a job's newest log? The ticket for deleting logs makes no
+   exception for it, but doesn't lift rule 5 either. For now the rule stands, and the request gets
+   409 `newest_log`. So a secret in the newest log can be downloaded until a later run is uploaded
+   and the admin tries again, which for a paused or a monthly job may take a run by hand.
 
 ## Rules that must always hold
 1. The next slot after a moment is strictly later than it and matches every field of the
@@ -16,9 +13,9 @@
 3. A slot is reported missing only if it's in its job's schedule and its grace period has passed
    with no run, and every such slot is reported.
 4. Pruning keeps exactly the newest log of each retained day, week and month, up to the job's
-   counts.
+   counts, going by the logs that are left.
 5. A job's newest log is never deleted.
-6. A run that was accepted stays in the history, even after its log is pruned.
+6. A run that was accepted stays in the history, even after its log is pruned or deleted.
 7. Only a job's own machine can upload its runs, and only the team's people can read them.
 8. However often an upload is tried, it makes at most one run.
 9. Output of up to 256 MiB is stored byte for byte or printed, and a longer log says how much was
@@ -30,6 +27,9 @@
     reorders.
 13. No alert holds any of a log, and no reply or line of the service's log holds the path of
     `ALERT_URL`.
+14. Only an admin can delete a log, and a deleted log can never be downloaded again, even after a
+    crash.
+15. Deleting a log changes no other log, no slot and no incident, and makes no alert.
 
 ## Other rules
 - An expression has five fields with lists, ranges, steps and three-letter names, or is a shorthand
@@ -60,7 +60,8 @@
 - A run that exits with an error fills its slot, and is kept or pruned like any other.
 - A failure is a slot that's listed as missing, or a run with an exit code other than 0. Any other
   run is a success. These outcomes are ordered by the slot's time or the run's start, not by
-  arrival, and a run wins a tie.
+  arrival, and a run wins a tie. A run isn't an outcome while its start is over five minutes ahead
+  of the clock.
 - An incident opens within a few seconds when a job's latest outcome is a failure and it has none
   open. Of slots that go missing together, it names the first after the job's last run. Further
   failures leave it as it is.
@@ -72,14 +73,16 @@
   the job's latest outcome at the time that the clock then shows, even if the job was resumed at a
   time that now lies ahead.
 - At the first start on data from before incidents, each unpaused job whose latest outcome is a
-  failure gets an incident for that failure, even if others came just before it.
+  failure gets an incident for that failure, even if others came just before it, or the job has been
+  resumed since.
 - An alert is delivered by any 2xx within 30 seconds, and a redirect isn't followed. Otherwise it's
   tried again with the same body, after waits that double from a second to five minutes, whatever
   Retry-After says. Three days after its first failed try, it's given up, and that's logged.
 - A job's next alert isn't tried until the one before is delivered or given up. Other jobs' alerts
   and uploads don't wait for it.
 - Without `ALERT_URL`, no alert is made. An incident that opened then still gets a `closed` alert if
-  it closes once the setting is there.
+  it closes once the setting is there. Alerts that are already waiting are kept, and are sent when
+  the setting is back.
 - Pruning is at midnight UTC, or at the next start if the service was down then. A week begins on
   Monday. A log counts toward the day of its slot, or of its start if it has none, and "newest" goes
   by start, not by upload. The latest days go by their dates, even if a longer grace period has
@@ -90,6 +93,10 @@
   for its day, its week and its month.
 - A log or a new `keep` that arrives while its job is being pruned counts for the rest of that
   night. Raising the counts brings no log back.
+- A deleted log's download gets 410 `deleted`, and a pruned one's gets 410 `pruned`. Deleting either
+  gets 204 and changes nothing, and no upload brings either back.
+- Within a few minutes, a deleted log's file is gone from the data folder, and no longer counts
+  against its job's room. A download that had already begun isn't cut off.
 - A machine that uploads to another machine's job gets the same 404 as for a job that doesn't exist.
 - Long JSON replies are gzipped for a client that accepts that. Logs are sent uncompressed.
 - Everyone on the team can read every log and redefine every job. Only an admin manages people and
