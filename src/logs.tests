@@ -1,8 +1,6 @@
 import gzip
 import server/scenarios { anonymous }
-import ./scenes { run_path, send_log, with_job }
-
-fn log_path(start: Str) -> Text { "{run_path(start)}/log" }
+import ./scenes { log_path, run_path, send_log, with_job }
 
 test "a log is downloaded byte for byte, as a file" with scenarios {
   with_job("@hourly", (admin, db1) => {

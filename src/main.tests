@@ -4,7 +4,8 @@ import server/request_search
 import server/scenarios { anonymous }
 import server/two_worlds
 import ./scenes {
-  add_key, add_person, job_json, log_in, run_path, send_log, with_job, with_key, with_server,
+  add_key, add_person, job_json, log_in, log_path, run_path, send_log, with_job, with_key,
+  with_server,
 }
 
 // The team shares everything, so a "customer" here is one person with a job and its machine.
@@ -22,6 +23,9 @@ fn set_up(name: Str, lists_machine: Bool) -> Customer {
   machine = with_key("{name}'s machine", key)
   run = "/jobs/{name}/runs/2027-03-01T09:00:00Z"
   _ = machine.call_with_bytes("PUT", "{run}?exit_code=1", "{name}'s log")
+
+  // An admin can delete this one, since it isn't the newest.
+  _ = machine.call_with_bytes("PUT", "/jobs/{name}/runs/2027-03-01T08:00:00Z", "{name}'s old log")
   for path in [
     run,
     "{run}/log",
@@ -35,7 +39,7 @@ fn set_up(name: Str, lists_machine: Bool) -> Customer {
   Customer {
     people: if lists_machine { [person, machine] } else { [person] },
     staff: [admin],
-    staff_only: ["/people/*", "/machines/*"],
+    staff_only: ["/people/*", "/machines/*", "DELETE /jobs/:name/runs/:started_at/log"],
     refused: [(former, "/* except /login /healthz")],
     leavers: [(log_in("spare-{name}"), admin.new_request("DELETE", "/people/{spare_id}", ""))],
   }
@@ -89,6 +93,8 @@ test "another machine or a stranger can't tell that a job or its run exists" wit
     for start in ["03-01T09:00:00", "03-01T08:00:00", "03-02T09:00:00"] {
       _ = send_log(db2, start, "other")
     }
+
+    for outsider in [db2, anonymous()] { _ = outsider.delete(log_path("03-01T09:00:00")) }
   })
 }
 

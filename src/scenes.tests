@@ -78,6 +78,14 @@ pub fn alerts_since(since: scenarios.Checkpoint) -> List<Text> {
 // The path of a run of "backup", for a start such as "03-01T10:00:02" in 2027.
 pub fn run_path(start: Str) -> Text { "/jobs/backup/runs/2027-{start}Z" }
 
+pub fn log_path(start: Str) -> Text { "{run_path(start)}/log" }
+
+// The log's text, or a refusal such as "410 pruned".
+pub fn downloaded(person: TestClient, start: Str) -> Text {
+  reply = person.get(log_path(start))
+  if reply.status() == 200 { reply.body } else { "{reply.status()} {reply.text_at("error")}" }
+}
+
 pub fn send_log(machine: TestClient, start: Str, log: Str = "done") -> Reply {
   machine.call_with_bytes("PUT", run_path(start), log)
 }

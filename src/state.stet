@@ -110,6 +110,8 @@ pub type State {
   pub slots: store.Table<SlotKey, Slot, store.OnDisk, SlotIndexes> = store.Table(),
   pub runs: store.Table<RunKey, Run, store.OnDisk> = store.Table(),
   pub logs: store.Table<RunKey, KeptLog> = store.Table(),
+  // When an admin deleted each log. Any other run that has no log was pruned.
+  pub deleted_logs: store.Table<RunKey, Moment, store.OnDisk> = store.Table(),
   // The jobs that tonight's pruning hasn't finished with.
   pub to_prune: store.Table<Text, Moment, store.InMemory, PruneIndexes> = store.Table(),
   pub incidents: store.Table<IncidentKey, Incident, store.OnDisk, IncidentIndexes> = store.Table(),
@@ -145,7 +147,7 @@ pub fn State.first_alert(self, name: Str) -> (AlertKey, Text)? {
   none
 }
 
-fn State.has_newer_log(self, key: RunKey) -> Bool {
+pub fn State.has_newer_log(self, key: RunKey) -> Bool {
   claim result == any newer: Moment { newer > key.1 and @logs.row((key.0, newer)) is not none }
 
   @logs.all().under(key.0).after(key).limit(1).keys().first() is not none
@@ -233,6 +235,7 @@ pub State is saved_state.Stored {
       slots,
       runs,
       logs,
+      deleted_logs,
       to_prune: _,
       incidents,
       watches,
@@ -369,9 +372,11 @@ pub State is saved_state.Stored {
 
     // These would read too many rows to check as the server runs, so they're only proved.
     if not tx.skips_proof {
-      // No log that retention keeps is deleted.
+      // A log that retention keeps only goes if an admin deletes it.
       proved require every key: RunKey {
-        if before.should_keep(key) { logs.row(key) is not none }
+        if before.should_keep(key) and logs.row(key) is none {
+          before.deleted_logs.row(key) is none and deleted_logs.row(key) is not none
+        }
       }
 
       // Only a run takes a slot off the missing lists.

@@ -1,0 +1,139 @@
+// An admin deletes a log.
+import server/scenarios {
+  TestClient, anonymous, becomes_true, checkpoint, count_files_containing, kill, start, wait,
+}
+import ./scenes {
+  add_person, alert_setting, alerts_since, downloaded, log_in, log_path, open_incident, run_path,
+  send_exit, skip_to, times_in, with_job,
+}
+
+const ten = "03-01T10:00:02"
+const eleven = "03-01T11:00:02"
+const twelve = "03-01T12:00:02"
+const secret = "password=hunter2"
+
+// It's 12:05, and the hourly job has run three times. The second run printed a secret.
+fn with_three_runs(scene: fn(TestClient, TestClient)) {
+  with_job("@hourly", (admin, db1) => {
+    for (start, log) in [(ten, "ten"), (eleven, secret), (twelve, "twelve")] {
+      skip_to(start)
+      expect send_exit(db1, start, 0, log).status() == 201
+    }
+
+    skip_to("03-01T12:05:00")
+    scene(admin, db1)
+  })
+}
+
+fn delete(person: TestClient, start: Str) -> Int { person.delete(log_path(start)).status() }
+
+fn kept_logs(person: TestClient) -> List<Text> {
+  times_in(person.get("/jobs/backup/logs"), "runs", "started_at")
+}
+
+test "a deleted log and its file are gone, but its run and the other logs stay" with scenarios {
+  with_three_runs((admin, _) => {
+    run = admin.get(run_path(eleven)).body
+    expect count_files_containing("hunter2") == 1
+    expect delete(admin, eleven) == 204
+
+    expect downloaded(admin, eleven) == "410 deleted"
+    expect kept_logs(admin) == ["03-01T12:00", "03-01T10:00"]
+    expect downloaded(admin, ten) == "ten" and downloaded(admin, twelve) == "twelve"
+
+    history = admin.get("/jobs/backup/runs")
+    expect history.int_at("runs.size") == 3 and history.json_at("runs.1.log_kept") == "false"
+    expect history.json_at("runs.1") == run.replace(`"log_kept":true`, `"log_kept":false`)
+    expect becomes_true(2m, () => count_files_containing("hunter2") == 0)
+    expect admin.get("/missing").int_at("missing.size") == 0
+  })
+}
+
+test "only an admin can delete a log, and only of a run that exists" with scenarios {
+  with_three_runs((admin, db1) => {
+    _ = add_person(admin, "ann")
+    ann = log_in("ann")
+    for start in [eleven, twelve, "03-01T11:00:03"] {
+      expect delete(ann, start) == 403
+      expect delete(db1, start) == 401 and delete(anonymous(), start) == 401
+    }
+
+    expect delete(admin, "03-01T11:00:03") == 404
+    expect admin.delete(log_path(eleven).replace("backup", "other")).status() == 404
+    expect downloaded(ann, eleven) == secret
+  })
+}
+
+test "neither a kill nor an upload brings a deleted log back" with scenarios {
+  with_three_runs((admin, db1) => {
+    expect delete(admin, eleven) == 204
+    kill()
+    start([])
+    expect downloaded(admin, eleven) == "410 deleted"
+    expect delete(admin, eleven) == 204
+
+    repeat = send_exit(db1, eleven, 0, secret)
+    expect repeat.status() == 200 and repeat.json_at("log_kept") == "false"
+    expect send_exit(db1, eleven, 0, "another hunter2").status() == 409
+    expect downloaded(admin, eleven) == "410 deleted"
+    expect becomes_true(2m, () => count_files_containing("hunter2") == 0)
+  })
+}
+
+test "another run's log with the very same bytes stays" with scenarios {
+  with_three_runs((admin, db1) => {
+    expect send_exit(db1, "03-01T11:30:00", 0, secret).status() == 201
+    expect delete(admin, eleven) == 204
+    wait(5m)
+    expect downloaded(admin, "03-01T11:30:00") == secret
+  })
+}
+
+test "deleting the log that opened an incident changes nothing else, and makes no alert"
+    with scenarios {
+  with_three_runs((admin, db1) => {
+    start([alert_setting()])
+    since = checkpoint()
+    for start in ["03-01T12:01:00", "03-01T12:03:00"] { _ = send_exit(db1, start, 2) }
+    wait(5s)
+    expect open_incident(admin) == "failed 12:01:00 2" and alerts_since(since) == ["backup opened"]
+    (job, incidents) = (admin.get("/jobs/backup").body, admin.get("/incidents").body)
+
+    expect delete(admin, "03-01T12:01:00") == 204
+    wait(1m)
+    expect admin.get("/jobs/backup").body == job and admin.get("/incidents").body == incidents
+    expect since.outgoing_calls("POST").size == 1
+  })
+}
+
+test "a pruned log and a deleted one each keep their own error" with scenarios {
+  with_three_runs((admin, _) => {
+    expect delete(admin, eleven) == 204
+    skip_to("03-02T00:00:00")
+    expect kept_logs(admin) == ["03-01T12:00"]
+    expect downloaded(admin, ten) == "410 pruned" and downloaded(admin, eleven) == "410 deleted"
+    expect delete(admin, ten) == 204
+    expect downloaded(admin, ten) == "410 pruned"
+  })
+}
+
+test "once a day's last log is deleted, pruning keeps the one before it" with scenarios {
+  with_three_runs((admin, db1) => {
+    for start in ["02-28T07:00:00", "02-28T08:00:00"] { _ = send_exit(db1, start, 0) }
+    expect delete(admin, "02-28T08:00:00") == 204
+    skip_to("03-02T00:00:00")
+    expect kept_logs(admin) == ["03-01T12:00", "02-28T07:00"]
+  })
+}
+
+test "a job's newest log can't be deleted until a later run is uploaded" with scenarios {
+  with_three_runs((admin, db1) => {
+    _ = send_exit(db1, "03-01T11:30:00", 0)  // This arrives later, but isn't newer.
+    refusal = admin.delete(log_path(twelve))
+    expect refusal.status() == 409 and refusal.text_at("error") == "newest_log"
+    expect downloaded(admin, twelve) == "twelve"
+
+    _ = send_exit(db1, "03-01T12:05:00", 0)
+    expect delete(admin, twelve) == 204 and downloaded(admin, twelve) == "410 deleted"
+  })
+}
