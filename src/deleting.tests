@@ -1,4 +1,5 @@
 // An admin deletes a log.
+import tasks
 import server/scenarios {
   TestClient, anonymous, becomes_true, checkpoint, count_files_containing, kill, start, wait,
 }
@@ -135,5 +136,24 @@ test "a job's newest log can't be deleted until a later run is uploaded" with sc
 
     _ = send_exit(db1, "03-01T12:05:00", 0)
     expect delete(admin, twelve) == 204 and downloaded(admin, twelve) == "410 deleted"
+  })
+}
+
+test "two deletions, a download and a repeated upload can all come at once" with scenarios {
+  with_three_runs((admin, db1) => {
+    (first, second, download, upload) = simulate(
+      only: [],
+      () => tasks.all(
+        () => delete(admin, eleven),
+        () => delete(admin, eleven),
+        () => downloaded(admin, eleven),
+        () => send_exit(db1, eleven, 0, secret).status(),
+      ),
+    )
+
+    expect first == 204 and second == 204 and upload == 200
+    expect download == secret or download == "410 deleted"
+    expect downloaded(admin, eleven) == "410 deleted"
+    expect becomes_true(2m, () => count_files_containing("hunter2") == 0)
   })
 }

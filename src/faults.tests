@@ -10,8 +10,8 @@ import server/scenarios {
   becomes_true, checkpoint, DiskFault, count_files_containing, power_loss, set_disk_fault, wait,
 }
 import ./scenes {
-  alerts_since, incidents_at, run_path, send_exit, send_log, skip_to, times_in, with_alerts,
-  with_job,
+  alerts_since, downloaded, incidents_at, log_path, run_path, send_exit, send_log, skip_to,
+  times_in, with_alerts, with_job,
 }
 
 const crashes: List<FaultKind> = [:crash, :power_loss, :torn_power_loss]
@@ -112,6 +112,52 @@ test "midnight's work outlasts every other fault" with scenarios {
 
 test "midnight's work outlasts crashes on a failing disk" with scenarios {
   pass_midnight(only: crashes, disk: :error_after(each(0, 1)))
+}
+
+// A deletion that was answered is final, any other is all or nothing, and no file is left.
+fn delete_log(only: [FaultKind] = FaultKind.all, except: [FaultKind] = [], disk: DiskFault = :ok) {
+  with_job("@yearly", (admin, db1) => {
+    (older, newer) = ("03-01T07:00:00", "03-01T08:00:00")
+    for (start, log) in [(older, "hunter2"), (newer, "newer")] { _ = send_log(db1, start, log) }
+    reply = simulate(only, except, () => with_disk(disk, () => {
+      first = admin.delete(log_path(older))
+      wait(2s)  // The file is being freed.
+      if first.end is :status(204) { first } else { admin.delete(log_path(older)) }
+    }))
+
+    power_loss()
+    scenarios.start([])
+    if reply.end is not :status(204) and downloaded(admin, older) == "hunter2" {
+      expect admin.delete(log_path(older)).status() == 204
+    }
+
+    expect downloaded(admin, older) == "410 deleted" and downloaded(admin, newer) == "newer"
+    expect becomes_true(3m, () => count_files_containing("hunter2") == 0)
+  })
+}
+
+test "a deletion outlasts crashes mixed with other faults" with scenarios { delete_log() }
+test "a deletion outlasts crashes" with scenarios { delete_log(only: crashes) }
+test "a deletion outlasts a full disk" with scenarios { delete_log(only: full_disk) }
+
+test "a deletion outlasts every other fault" with scenarios {
+  delete_log(except: crashes + full_disk)
+}
+
+test "a deletion outlasts crashes on a failing disk" with scenarios {
+  delete_log(only: crashes, disk: :error_after(each(0, 1)))
+}
+
+// An upload is on the disk before it's known to be a repeat.
+test "a crash while a deleted log is uploaded again leaves no copy of it" with scenarios {
+  with_job("@yearly", (admin, db1) => {
+    (older, newer) = ("03-01T07:00:00", "03-01T08:00:00")
+    for (start, log) in [(older, "hunter2"), (newer, "newer")] { _ = send_log(db1, start, log) }
+    expect admin.delete(log_path(older)).status() == 204
+    _ = simulate(only: crashes, () => send_log(db1, older, "hunter2"))
+    expect downloaded(admin, older) == "410 deleted"
+    expect becomes_true(3m, () => count_files_containing("hunter2") == 0)
+  })
 }
 
 // A missed slot opens one incident and a run closes it, and their two alerts are sent in order.

@@ -1,3 +1,4 @@
+import error
 import server/attachments
 import server/saved_state
 import server/scenarios {
@@ -5,6 +6,7 @@ import server/scenarios {
 }
 import ./cron { at, valid }
 import ./job { Definition, Job }
+import ./logs as log_routes
 import ./retention { Few, FiledLog, Policy, kept_by_model }
 import ./scenes { job_json, run_path, send_log, skip_to, times_in, with_job }
 import ./uploads
@@ -138,7 +140,9 @@ test "counts that are changed between two batches apply to the logs that are lef
 type Start = Int where 0 <= it <= 280
 type GraceDays = Int where 0 <= it <= 6
 type BatchSize = Int where 1 <= it <= 3
-type Step = upload(Start, GraceDays) | keep(Few, Few, Few) | night | batch(BatchSize)
+
+// `delete` has a place among the logs that are left.
+type Step = upload(Start, GraceDays) | keep(Few, Few, Few) | delete(u8) | night | batch(BatchSize)
 
 // Logs arrive in any order. Each comes under a grace period of its own, which decides whether it's
 // filed under the Monday before it.
@@ -162,6 +166,18 @@ test "each batch removes only what a plain model would, whatever happens between
       :keep(day_count, weeks, months) => {
         keep = Policy { days: day_count, weeks, months }
         state.define("a", weekly(keep))
+      }
+      :delete(place) => if not logs.is_empty() {
+        start = logs[Int(place) % logs.size].started_at
+        if logs.any(log => log.started_at > start) {
+          log_routes.delete_log(edit state, ("a", start), tx.now)
+          logs.retain(log => log.started_at != start)
+        } else {
+          expect log_routes.delete_log(edit state, ("a", start), tx.now) fails error.Error {
+            status: 409,
+            ..,
+          }
+        }
       }
       :night => {
         begin_night(edit state, edit tx)
