@@ -1,12 +1,18 @@
 // An admin deletes a log.
 import tasks
+import server/rules
+import server/saved_state
+import server/saved_state_disk
 import server/scenarios {
-  TestClient, anonymous, becomes_true, checkpoint, count_files_containing, kill, start, wait,
+  TestClient, anonymous, becomes_true, checkpoint, count_files_containing, kill, main_host, start,
+  wait,
 }
+import ./main
 import ./scenes {
-  add_person, alert_setting, alerts_since, downloaded, log_in, log_path, open_incident, run_path,
-  send_exit, skip_to, times_in, with_job,
+  add_key, add_person, alert_setting, alerts_since, downloaded, job_json, log_in, log_path,
+  open_incident, run_path, send_exit, skip_to, times_in, with_job, with_key,
 }
+import ./state { database }
 
 const ten = "03-01T10:00:02"
 const eleven = "03-01T11:00:02"
@@ -155,5 +161,43 @@ test "two deletions, a download and a repeated upload can all come at once" with
     expect download == secret or download == "410 deleted"
     expect downloaded(admin, eleven) == "410 deleted"
     expect becomes_true(2m, () => count_files_containing("hunter2") == 0)
+  })
+}
+
+test "a log can be deleted while the disk is too full for an upload" with scenarios {
+  with_three_runs((admin, db1) => {
+    main_host().edit_disk(disk => { disk.free_bytes = 0 })
+    expect send_exit(db1, "03-01T12:05:00", 0).status() == 507
+    expect delete(admin, eleven) == 204 and downloaded(admin, eleven) == "410 deleted"
+  })
+}
+
+// No route shows how much of its room a job has used, so this logs that at each start.
+fn main_that_logs_room() -> u8 {
+  log_room() catch e { panic("{e}") }
+  main.main()
+}
+
+fn log_room() {
+  with saved_state.Store = saved_state_disk.open(database) {
+    used = database.change(rules.no_caller(), (_, tx) => tx.files.bytes_used_by("backup"))
+    Log.line("backup uses {used} bytes")
+  }
+}
+
+test "a deleted log no longer counts against its job's room" with scenarios {
+  settings: List<Str> = ["ADMIN_NAME=admin", "ADMIN_PASSWORD=admin password"]
+  scenarios.run(main_that_logs_room, settings: settings, () => {
+    admin = log_in("admin")
+    _ = admin.put("/jobs/backup", job_json("@yearly"))
+    db1 = with_key("db1", add_key(admin, "db1"))
+    _ = send_exit(db1, "03-01T07:00:00", 0, secret)
+    _ = send_exit(db1, "03-01T08:00:00", 0, "newer")
+    expect delete(admin, "03-01T07:00:00") == 204
+    wait(2m)
+
+    since = checkpoint()
+    start([])
+    expect since.was_logged("backup uses 5 bytes")
   })
 }

@@ -58,6 +58,19 @@ run=/jobs/small/runs/$(call /jobs/small/runs | field started_at)
 run=/jobs/large/runs/$(call /jobs/large/runs | field started_at)
 call "$run/log" | cmp - largest
 
+# The largest log can be deleted once it isn't the newest, and its file then goes.
+largest_files() { find "${DATA:-data}" -type f -size "+$((max_log_bytes - 1))c"; }
+[ -n "$(largest_files)" ] || fail "the largest log has no file"
+"$wrapper" large echo newer
+call "$run/log" -X DELETE
+status=$(curl -s -o /dev/null -w '%{http_code}' -H "Authorization: Bearer $token" "$URL$run/log")
+[ "$status" = 410 ] || fail "a deleted log got $status"
+deadline=$(($(date +%s) + 120))
+while [ -n "$(largest_files)" ]; do
+  [ "$(date +%s)" -lt "$deadline" ] || fail "a deleted log's file is still there"
+  sleep 1
+done
+
 echo >>largest
 status=$(curl -s -o /dev/null -w '%{http_code}' -H "Authorization: Bearer $(cat key)" \
   -T largest "$URL/jobs/large/runs/2020-01-01T00:00:00Z")
