@@ -43,6 +43,12 @@ fn download(
 }
 
 fn log_file(state: State, key: RunKey) -> attachments.File {
+  // A deleted log is refused, and any other that's kept is given.
+  claim succeeds == (state.deleted_logs.row(key) is none and state.logs.row(key) is not none)
+  claim if succeeds {
+    state.logs.row(key) is some(log) and identical(result, log.file)
+  }
+
   if state.deleted_logs.has(key) {
     fail error.new(410, "this run's log has been deleted", code: "deleted")
   }
@@ -62,6 +68,19 @@ fn delete(admin: Staff<Text>, request: Request, name: Name, started_at: Moment) 
 
 // Does nothing if the log is already deleted or pruned.
 pub fn delete_log(edit state: State, key: RunKey, now: Moment) {
+  spec was_kept = (old state).logs.row(key) is not none
+  spec has_newer = any start: Moment {
+    start > key.1 and (old state).logs.row((key.0, start)) is not none
+  }
+
+  // It only refuses a run that doesn't exist, and a job's newest log.
+  claim succeeds == ((old state).runs.row(key) is not none and (has_newer or not was_kept))
+  claim if succeeds and was_kept {
+    state.logs.row(key) is none and state.deleted_logs.row(key) == some(now)
+  } else {
+    identical(state, old state)
+  }
+
   if not state.runs.has(key) { fail error.not_found() }
   if not state.logs.has(key) { return }
   if not state.has_newer_log(key) {

@@ -6,6 +6,7 @@ import server/saved_state { Tx }
 import server/store
 import ./job { Job }
 import ./outcomes { Failure }
+import ./people
 import ./retention { FiledLog }
 
 // A job's name, and when the run started.
@@ -308,6 +309,24 @@ pub State is saved_state.Stored {
     kept_newest_log_stays = tx.keeps_rule("a job's newest log is never deleted", newest_log_stays)
     proved require kept_newest_log_stays
 
+    logs_stay_gone =
+      logs.all_changes(before.logs, (key, _, log) => log is none or not before.runs.has(key))
+    kept_logs_stay_gone = tx.keeps_rule("a log that's gone never comes back", logs_stay_gone)
+    proved require kept_logs_stay_gone
+
+    deletions_are_final = deleted_logs.all_changes(before.deleted_logs, (key, old_time, _) => {
+      old_time is none and before.logs.has(key) and not logs.has(key)
+    })
+
+    kept_deletions_are_final =
+      tx.keeps_rule("a deletion is recorded as its log goes, and stays", deletions_are_final)
+    proved require kept_deletions_are_final
+
+    tx.guard_rule(
+      "only an admin deletes a log",
+      deleted_logs.all_changes(before.deleted_logs, (_, _, _) => tx.role >= people.admin_role),
+    )
+
     incidents_only_close = incidents.all_changes(before.incidents, (_, old_incident, incident) => {
       some(later) = incident else return false
       earlier = old_incident else return later.closing is none
@@ -376,6 +395,14 @@ pub State is saved_state.Stored {
       proved require every key: RunKey {
         if before.should_keep(key) and logs.row(key) is none {
           before.deleted_logs.row(key) is none and deleted_logs.row(key) is not none
+        }
+      }
+
+      // A change that deletes a log does nothing else.
+      proved require every key: RunKey {
+        if deleted_logs.row(key) != before.deleted_logs.row(key) {
+          identical(after, State { ..before, logs, deleted_logs })
+            and logs.differs_only_at(before.logs, key)
         }
       }
 

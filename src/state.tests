@@ -52,10 +52,15 @@ fn put_incident(edit state: State, name: Str, id: Str, closer: Closer?) {
   state.alerts.put(alert_key((name, id), incident), "body")
 }
 
+fn delete_log(edit state: State, key: RunKey) {
+  state.logs.remove(key)
+  state.deleted_logs.put(key, hour(4))
+}
+
 // Returns the rule that this edit breaks at 04:10. Job "a" has filled 01:00 and 02:00 and missed
 // 03:00. It has a closed incident "1" and an open one "2", and their three alerts are waiting. Job
-// "b" has one log.
-fn broken_rule(make_edit: fn(edit State)) -> Text {
+// "b" has one log, and before that a deleted one and a pruned one.
+fn broken_rule(make_edit: fn(edit State), role: Int = 0) -> Text {
   var before = State {}
   for name in ["a", "b"] { before.jobs.insert(name, hourly_job()) }
   for n in 1..=2 {
@@ -64,11 +69,13 @@ fn broken_rule(make_edit: fn(edit State)) -> Text {
   }
 
   before.slots.insert(("a", hour(3)), :missing)
-  add_run(edit before, "b", hour(0), none)
+  for n in -2..=0 { add_run(edit before, "b", hour(n), none) }
+  delete_log(edit before, ("b", hour(-1)))
+  before.logs.remove(("b", hour(-2)))
   before.makes_alerts = true
   for (id, closer) in incident_history { put_incident(edit before, "a", id, closer) }
 
-  var after = copy before, tx = saved_state.fake_tx("", hour(4) + 10m)
+  var after = copy before, tx = saved_state.fake_tx("", hour(4) + 10m, role)
   make_edit(edit after)
   saved_state.run_rules(before, after, edit tx)
   broken = tx.broken_rule else return "none"
@@ -133,6 +140,28 @@ test "a job's newest log is never deleted" {
   expect broken_rule(state => state.logs.remove(("a", hour(1)))) == "none"
   expect broken_rule(state => state.logs.remove(("a", hour(2)))).contains("newest log")
   expect broken_rule(state => state.logs.remove(("b", hour(0)))).contains("newest log")
+}
+
+test "a log that's deleted or pruned never comes back" {
+  start = hour(each(-1, -2))
+  expect broken_rule(state => state.logs.put(("b", start), log_filed_at(start)))
+    .contains("never comes back")
+}
+
+test "a deletion is recorded as its log goes, and stays" {
+  // These are a log that's still kept, one that was deleted already, and a pruned one.
+  key = each<RunKey>(("a", hour(1)), ("b", hour(-1)), ("b", hour(-2)))
+  expect broken_rule(state => state.deleted_logs.put(key, hour(3)), people.admin_role)
+    .contains("a deletion is recorded")
+  expect broken_rule(state => state.deleted_logs.remove(("b", hour(-1))), people.admin_role)
+    .contains("a deletion is recorded")
+}
+
+test "only an admin deletes a log, and not a job's newest" {
+  expect broken_rule(state => delete_log(edit state, ("a", hour(1)))).contains("only an admin")
+  role = people.admin_role + each(0, 1)
+  expect broken_rule(state => delete_log(edit state, ("a", hour(1))), role) == "none"
+  expect broken_rule(state => delete_log(edit state, ("a", hour(2))), role).contains("newest log")
 }
 
 test "there are at most 10,000 jobs" {
