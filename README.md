@@ -53,15 +53,26 @@ posted there:
 order. One can arrive twice, as when the reply is lost, so use its `id` to drop a repeat. An invalid
 address stops the start. Without one, incidents still work, and no alerts are saved up.
 
+## Deleting a log
+If a log holds something that it shouldn't, an admin can delete it:
+
+    api /jobs/backup/runs/$started_at/log -X DELETE
+
+Its run stays in the history, with `log_kept` false, and its file is gone within a few minutes.
+**A job's newest log can't be deleted,** and gets 409 `newest_log`. Run the job again first, or wait
+for its next run. Change a leaked password anyway: the log may have been downloaded or backed up, a
+download that has begun isn't cut off, and the run's checksum lets someone test guesses at the log.
+
 ## Routes
 | Route | Caller | What it does |
 |-|-|-|
 | `PUT /jobs/:name` | person | Creates or replaces a job: `machine`, `cron`, `keep`, and optionally `grace_seconds` (3600) and `paused` (false) |
 | `GET /jobs`, `/jobs/:name` | person | Shows jobs, each with its `next_slot`, its open `incident`, its `last_run`, and `overdue` if it has missed a slot and filled none since |
 | `PUT /jobs/:name/runs/:started_at` | machine | Uploads the body as a run's log, with an optional `?exit_code=` |
-| `GET /jobs/:name/runs`, `/jobs/:name/runs/:started_at` | person | Shows the history, including the runs whose logs were pruned |
+| `GET /jobs/:name/runs`, `/jobs/:name/runs/:started_at` | person | Shows the history, including the runs whose logs were pruned or deleted |
 | `GET /jobs/:name/logs` | person | Lists the runs whose logs are kept |
-| `GET /jobs/:name/runs/:started_at/log` | person | Downloads a log, exactly as it was uploaded. A pruned one gets 410 |
+| `GET /jobs/:name/runs/:started_at/log` | person | Downloads a log, exactly as it was uploaded. One that's gone gets 410 `pruned` or `deleted` |
+| `DELETE /jobs/:name/runs/:started_at/log` | admin | Deletes a log for good, unless it's the job's newest. Answers 204, even if it was already gone |
 | `GET /missing`, `/jobs/:name/missing` | person | Lists the missing slots, or with `?since=` those from that time on |
 | `GET /incidents`, `/jobs/:name/incidents` | person | Lists incidents, most recently opened first, or with `?open=true` just the open ones |
 | `POST /login`, `/logout`, `/password` | person | Logs in with `name` and `password`, logs out, or replaces `password` with `new_password` |
@@ -145,12 +156,21 @@ the server's clock.
 **Proved of pruning:**
 - Each log is filed under its run's slot, or under its start if it has none, and stays so.
 - Retention keeps a job's newest log, and the newest of each of the latest days, weeks and months
-  that have a log, up to the job's counts. No change, by any route or background job, deletes one of
-  those. Nor does any delete a log without leaving the job a newer one.
+  that have a log, up to the job's counts. No change, by any route or background job, removes one of
+  those, unless it records the log as deleted. Nor does any remove a log without leaving the job a
+  newer one.
 - A night begins with every job. Each batch removes some of one job's other logs, and doesn't change
   which are to be kept. The job's night only ends when exactly those are left, going by its logs and
   counts at the last batch. That nights begin at midnight, that the batches are run, and that the
   files are freed are only tested.
+
+**Proved of deleting:**
+- Deleting removes any kept log but its job's newest, and records it as deleted. If the log is
+  already gone, or the deletion is refused, nothing changes.
+- That record stays, and no change brings back a deleted or a pruned log.
+- A change that deletes a log changes no other log, and no job, run, slot, incident or alert.
+- Looking up a log to download refuses a deleted one, and finds any that's kept. That the routes use
+  these, which errors they give, and that the file and its room are freed are only tested.
 
 **Proved of access:**
 - Every route but `POST /login` and `GET /healthz` needs a credential. Which routes take a person's,
@@ -160,7 +180,7 @@ the server's clock.
   machine's job just as it does one that doesn't exist. That it's given the server's time, and is
   made again when a slow upload is saved, is only tested.
 
-**Checked on every change:** there are at most 10,000 jobs.
+**Checked on every change:** there are at most 10,000 jobs, and only an admin deletes a log.
 
 **Only tested:**
 - Reading requests and writing replies, including the lists of runs, logs, missing slots and
@@ -173,9 +193,10 @@ the server's clock.
 - That accepted runs and midnight's work survive crashes, power failures, and a full or failing
   disk. `stet test --thorough` tries every single fault that the simulator has for those scenes, and
   a sample of crashes together with a full or failing disk.
-- That incidents and alerts survive those too, and a receiver that fails. Of those scenes' faults,
-  it tries a sample.
+- That deletions, incidents and alerts survive those too, and that alerts survive a receiver that
+  fails. Of those scenes' faults, it tries a sample.
 - That no alert holds any of a log, and that the path of `ALERT_URL` isn't logged.
 
 Missing slots, incidents and pruning are also compared with plain models, with late uploads, with
 grace periods and counts that change along the way, and for the first two, with a clock that jumps.
+Pruning's model has deletions too.
