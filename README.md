@@ -107,8 +107,12 @@ isn't taken back. Once the clock is corrected, a new miss or a failed run opens 
 - An alert's three days go by the clock, so a jump ahead can give up one that's failing sooner.
 
 ## What's proved, and what isn't
-The proofs take the word of Stet's libraries for the store and the calendar, and times are those of
-the server's clock.
+The proofs take the word of Stet's libraries for the store and the calendar, and have three limits:
+- They cover what a change saves, not that it can be saved. **While the disk is full, no slot is
+  recorded as missing,** so it isn't listed, and has no incident or alert, until there's room again.
+- Times are those of the server's clock, even if that's wrong.
+- A run's start is the time that its upload gives, which the wrapper rounds down to the second. The
+  "newest" log is the one with the latest start, even if a wrong clock put that in the future.
 
 **Proved of schedules:**
 - An expression that's accepted matches just the minutes that all five of its fields list. Reading
@@ -124,34 +128,33 @@ the server's clock.
   changes nothing, and a different log for the same start is refused. That a valid upload gets that
   far, and is then saved, is only tested.
 - No job or run is ever removed, and no run is changed.
-- A run is matched to the latest slot at or before its start whose grace period wasn't over, if
-  there is one. It fills no other, and a filled slot stays filled.
+- A run is matched to the latest slot at or before its start, if it started within the grace period
+  that the job has when the log arrives. It fills no other, and a filled slot stays filled.
 - A slot is recorded as missing only if it's in the job's schedule, its grace period is over and no
   run has filled it.
-- Whatever the clock has done, the lists' filter passes a slot that's recorded as missing exactly
-  when it's in its job's schedule and its grace period is over. A job is only overdue if it has such
-  a slot. That the routes use these, with the server's time, is only tested.
+- Whatever the clock has done, a slot that's recorded as missing counts as missing exactly while
+  it's in its job's schedule and its grace period is over. A job is only overdue if it has such a
+  slot. That the routes show these, going by the server's time, is only tested.
 - When a job is saved, a grace period that's over stays so, and any other lasts as long as the new
   definition says.
-- A job's next check is due by the time that an unchecked slot's grace period ends, and it then
-  moves on, passing over no slot. Starting from an empty store, every slot that counts as checked is
-  recorded as filled or missing. That the check runs when it's due is only tested.
+- Each slot is due to be checked by the end of its grace period, and the checks skip none. Starting
+  from an empty store, every checked slot is recorded as filled or missing. That a check runs when
+  it's due is only tested.
 
 **Proved of incidents and alerts:**
 - Starting from no incidents, a job never has two that are open, and a paused job has none.
 - An incident is never removed, and its only change is to close, once.
-- An incident only opens for a listed slot or a failed run that no run has followed. After a resume,
-  that has to be later than the resume, unless the clock has been set back since. That it's the
+- An incident only opens for a missing slot or a failed run that no run has followed. That it's the
   first of several slots, or the latest failure in older data, is only tested.
+- Such a failure gets an incident as it's saved, unless its job is paused or has one open. A missed
+  slot may wait for an earlier one to be checked. After a resume, only later failures count.
+- Which failures count also changes if the clock is set back. Telling whether it has been, and which
+  failures then get incidents, are only tested.
 - An incident only closes when its job is paused, or a success is uploaded that's the latest
   outcome. Either always closes it.
-- No change that saves a run, a slot or a definition leaves an unpaused job with such a failure and
-  no open incident, though a missed slot may wait for an earlier one to be checked. Which failures
-  count after the clock is set back, and that they then get their incidents, is only tested.
 - While alerts are on, each opening and closing saves exactly one in the same change, and nothing
-  else saves one. A saved alert is never changed, and a job's are removed oldest first. That
-  `ALERT_URL` turns them on, what they say, and that each is sent in its turn and only removed once
-  it's delivered or given up are only tested.
+  else saves one. A saved alert is never changed. That `ALERT_URL` turns them on, what they say, and
+  that a job's are sent oldest first and kept until they're delivered or given up are only tested.
 
 **Proved of pruning:**
 - Each log is filed under its run's slot, or under its start if it has none, and stays so.
@@ -180,13 +183,15 @@ the server's clock.
   machine's job just as it does one that doesn't exist. That it's given the server's time, and is
   made again when a slow upload is saved, is only tested.
 
-**Checked on every change:** there are at most 10,000 jobs, and only an admin deletes a log.
+**Checked on every change:** there are at most 10,000 jobs, and only an admin deletes a log. Anyone
+on the team can still lower a job's `keep`, and so have all but its newest log pruned at midnight.
 
 **Only tested:**
 - Reading requests and writing replies, including the lists of runs, logs, missing slots and
   incidents, `overdue`, `last_run` and downloads.
 - That the wrapper stores or prints all that a job writes, or both ends of a log over 256 MiB, and
-  that it retries when a connection breaks. Its tests need python3.
+  that it retries when a connection breaks. It drops output that comes over five seconds after the
+  job ends. Its tests need python3.
 - That the slots which a longer grace period had left listed in older data stay listed.
 - That a removed person loses access, and that the latest admin can remove the earlier ones.
 - That no reply tells another machine or a stranger that a job or a run exists.
