@@ -1,7 +1,10 @@
 // What the service says while it can't record what has happened.
-import server/scenarios { Reply, anonymous, becomes_true, checkpoint, main_host, wait }
+import server/scenarios {
+  Reply, TestClient, anonymous, becomes_true, checkpoint, kill, main_host, set_disk_fault, wait,
+}
 import ./scenes {
-  alerts_since, downloaded, incidents_at, log_path, send_log, skip_to, times_in, with_alerts,
+  alerts_since, downloaded, incidents_at, job_json, log_path, send_log, skip_to, times_in,
+  with_alerts, with_job,
 }
 
 fn fill_disk() {
@@ -42,5 +45,104 @@ test "on a full disk, missed slots make the service unhealthy until it has caugh
       == ["03-01T14:00", "03-01T13:00", "03-01T12:00", "03-01T11:00", "03-01T10:00"]
     expect incidents_at(admin) == ["missed 10:00:00 null open"]
     expect alerts_since(since) == ["backup opened"]
+  })
+}
+
+// A disk that's `full` still takes an admin's small changes, and one that's `refusing` takes none.
+type Disk = roomy | full | refusing
+
+// Minutes past the hour. At ten past, the usual grace period has only just ended.
+type Past = Int where it == 5 or it == 10 or it == 12
+type Action = look | upload | restart | usual_grace | long_grace
+data Visit { disk: Disk, past: Past, action: Action }
+
+// An hourly job, by the hours of its slots.
+data Model { grace: Duration = 10m, missed: Set<Int> = Set(), filled: Set<Int> = Set() }
+
+fn Model.pass(edit self, hour: Int, past: Past) {
+  for slot in 10..=hour {
+    if 1h * slot + @grace <= 1h * hour + 1m * past and not @filled.has(slot) { @missed.add(slot) }
+  }
+}
+
+fn Model.is_broken(self) -> Bool { @missed.any(slot => @filled.all(other => other < slot)) }
+
+// Whether a reply shows what has really happened.
+fn Model.agrees(self, path: Str, reply: Reply) -> Bool {
+  if path.ends_with("/missing") {
+    slots = @missed.keys().sorted().reversed().map(slot => "03-01T{slot}:00")
+    return times_in(reply, "missing", "slot") == slots
+  }
+
+  if path.contains("/incidents") { return reply.int_at("incidents.size") == Int(@is_broken()) }
+  job = if path == "/jobs" { "jobs.0." } else { "" }
+  reply.json_at("{job}overdue") == "{@is_broken()}"
+    and (reply.json_at("{job}incident") != "null") == @is_broken()
+}
+
+const reports: List<Text> = [
+  "/missing", "/jobs/backup/missing", "/incidents?open=true", "/jobs/backup/incidents?open=true",
+  "/jobs", "/jobs/backup",
+]
+
+fn Model.check(self, person: TestClient, disk: Disk) {
+  is_healthy = health() == 200
+  expect is_healthy or (disk is not :roomy and not @missed.is_empty())
+  for path in reports {
+    reply = person.get(path)
+    expect if is_healthy { @agrees(path, reply) } else { says_behind(reply) }
+  }
+
+  expect person.get("/jobs/backup/logs").status() == 200
+}
+
+test "whenever the disk is full, what's shown is right or says that it's behind" (
+  was_clock_ahead: Bool,
+  visits: [Visit; 4],
+) with scenarios {
+  set_time_limit(120s)
+  with_job("@hourly", (admin, db1) => {
+    // This leaves the slots recorded already, so that only their incident has to be.
+    if was_clock_ahead {
+      skip_to("03-01T20:30:00")
+      expect send_log(db1, "03-01T20:30:00").status() == 201
+      skip_to("03-01T09:30:00")
+    }
+
+    var model = Model {}
+    for i, visit in visits[..] + [Visit { disk: :roomy, past: 12, action: :look }] {
+      hour = 10 + i
+      if visit.disk is :full { fill_disk() } else { make_room() }
+      set_disk_fault(if visit.disk is :refusing { :full } else { :ok }, optional: true)
+      if visit.disk is :roomy { wait(2m) }
+      skip_to("03-01T{hour}:{visit.past.zero_pad(2)}:00")
+      model.pass(hour, visit.past)
+
+      match visit.action {
+        :look => {}
+        :upload => if send_log(db1, "03-01T{hour}:00:00").status() == 201 {
+          model.filled.add(hour)
+          _ = model.missed.swap_remove(hour)
+        }
+        :restart => if visit.disk is not :refusing {
+          kill()
+          scenarios.start([])
+        }
+        :usual_grace | :long_grace => {
+          grace = if visit.action is :long_grace { 190m } else { 10m }
+          reply = admin.put("/jobs/backup", job_json("@hourly", grace: grace))
+          if reply.status() == 200 {
+            expect visit.past == 10 or model.agrees("/jobs/backup", reply)
+            model.grace = grace
+            model.pass(hour, visit.past)
+          } else {
+            expect visit.disk is not :roomy and (reply.status() == 507 or says_behind(reply))
+          }
+        }
+      }
+
+      wait(2s)
+      if visit.past != 10 { model.check(admin, visit.disk) }
+    }
   })
 }

@@ -134,9 +134,9 @@ pub fn Job.is_owed(self, slot: Moment, now: Moment) -> Bool {
 
 // When the grace period of the first unchecked slot ends.
 pub fn Job.next_check(self) -> Moment? {
-  claim every moment: Moment {
-    if @schedule.has_slot(moment) and moment > @checked_through {
-      result is some(check) and check <= moment + @grace()
+  claim every moment: Moment, now: Moment {
+    if @is_owed(moment, now) and moment > @checked_through {
+      result is some(check) and check <= now
     }
   }
 
