@@ -49,7 +49,7 @@
   the log comes at the end. A log that arrives later still fills its slot, which is then no longer
   missing.
 - A new grace period applies to the slots that are still waiting, and to later uploads. It doesn't
-  take back a slot that's already missing.
+  take back a slot whose grace period was over, even if that's still waiting to be recorded.
 - The missing lists and `overdue` go by the server's clock as it now reads, wherever it has been. If
   it's set back, a missing slot is left out until its grace period is over again. README.md has the
   limit for a job that's saved while the clock is wrong.

@@ -48,6 +48,18 @@ test "on a full disk, missed slots make the service unhealthy until it has caugh
   })
 }
 
+test "a longer grace period doesn't hide a miss that couldn't be recorded" with scenarios {
+  with_job("@hourly", (admin, _) => {
+    fill_disk()
+    skip_to("03-01T10:10:00")
+    expect admin.put("/jobs/backup", job_json("@hourly", grace: 3h)).status() == 200
+    make_room()
+    wait(2m)
+    expect times_in(admin.get("/missing"), "missing", "slot") == ["03-01T10:00"]
+    expect incidents_at(admin) == ["missed 10:00:00 null open"]
+  })
+}
+
 // A disk that's `full` still takes an admin's small changes, and one that's `refusing` takes none.
 type Disk = roomy | full | refusing
 

@@ -140,26 +140,24 @@ pub fn Job.next_check(self) -> Moment? {
     }
   }
 
-  (try @schedule.next(@checked_through)) + @grace()
+  @grace_end(try @schedule.next(@checked_through))
 }
 
 // Returns the first unchecked slot and marks it as checked, if its grace period is over.
 pub fn Job.take_slot_to_check(edit self, now: Moment) -> Moment? {
   claim identical(self, Job { ..old self, checked_through: @checked_through })
   claim @checked_through == (result else old @checked_through)
-  claim if result is some(slot) {
-    @schedule.has_slot(slot) and slot > old @checked_through and slot + @grace() <= now
-  }
+  claim if result is some(slot) { @is_owed(slot, now) and slot > old @checked_through }
 
   // No slot is passed over.
   claim every moment: Moment {
-    if @schedule.has_slot(moment) and moment > old @checked_through and moment + @grace() <= now {
+    if @is_owed(moment, now) and moment > old @checked_through {
       result is some(slot) and slot <= moment
     }
   }
 
   slot = try @schedule.next(@checked_through)
-  if now < slot + @grace() { return none }
+  if not @is_past_grace(slot, now) { return none }
   @checked_through = slot
   slot
 }

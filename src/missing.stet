@@ -51,9 +51,8 @@ pub fn check_slots(edit state: State, edit tx: Tx, name: Str) {
   // If any unchecked slot's grace period is over, the check moves on, so a backlog always shrinks.
   claim every moment: Moment {
     if (old state).jobs.row(name) is some(before)
-        and before.schedule.has_slot(moment)
-        and moment > before.checked_through
-        and moment + before.grace() <= tx.now {
+        and before.is_owed(moment, tx.now)
+        and moment > before.checked_through {
       state.jobs.row(name) is some(after) and after.checked_through > before.checked_through
     }
   }
@@ -72,8 +71,7 @@ pub fn check_slots(edit state: State, edit tx: Tx, name: Str) {
         or ((old state).slots.row(key) is none
           and state.slots.row(key) is some(:missing)
           and key.0 == name
-          and job.schedule.has_slot(key.1)
-          and key.1 + job.grace() <= tx.now)
+          and first.is_owed(key.1, tx.now))
     }
 
     slot = job.take_slot_to_check(tx.now) else break

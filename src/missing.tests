@@ -180,7 +180,10 @@ test "the missing slots are those of a plain model" (steps: List<Step>) {
       }
       :follow(next) => (plan, is_paused) = (next, false)
       :pause => is_paused = true
-      :allow(minutes) => grace = minutes
+      :allow(minutes) => {
+        overdue.extend(slots.filter(slot => slot + grace <= now))  // checked or not
+        grace = minutes
+      }
       :check => {
         while state.job("a").next_check() is some(due) and due <= tx.now {
           check_slots(edit state, edit tx, "a")

@@ -281,7 +281,7 @@ pub State is saved_state.Stored {
 
     missing_after_grace = slots.all_changes(before.slots, ((name, time), _, slot) => {
       if slot is not some(:missing) { return true }
-      jobs.get(name) is some(job) and job.schedule.has_slot(time) and time + job.grace() <= tx.now
+      jobs.get(name) is some(job) and job.is_owed(time, tx.now)
     })
 
     kept_missing_after_grace =
