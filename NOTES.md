@@ -30,6 +30,7 @@
 14. Only an admin can delete a log, and a deleted log can never be downloaded again, even after a
     crash.
 15. Deleting a log changes no other log, no slot and no incident, and makes no alert.
+16. The service never says that all is well because it couldn't record that it isn't.
 
 ## Other rules
 - An expression has five fields with lists, ranges, steps and three-letter names, or is a shorthand
@@ -53,6 +54,10 @@
 - The missing lists and `overdue` go by the server's clock as it now reads, wherever it has been. If
   it's set back, a missing slot is left out until its grace period is over again. README.md has the
   limit for a job that's saved while the clock is wrong.
+- The service is behind with a job if it's a minute late in recording a missed slot or an incident,
+  or hasn't yet recorded that the clock was set back by over a minute. A request to save or show
+  that job, its missing slots or its incidents then waits up to three seconds for it to catch up, or
+  gets 503 `behind`. So do the lists for all jobs, but other jobs' own routes still work.
 - On data from a release that didn't remember longer grace periods, the first start takes the slots
   that a job had checked as past their grace, unless it had checked one that hasn't come.
 - A run is identified by its job and its start. The same log and exit code again get 200, and

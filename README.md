@@ -78,10 +78,19 @@ download that has begun isn't cut off, and the run's checksum lets someone test 
 | `POST /login`, `/logout`, `/password` | person | Logs in with `name` and `password`, logs out, or replaces `password` with `new_password` |
 | `GET`, `POST /people`; `DELETE /people/:id` | admin | Lists people, adds one with a `name` and `password`, or removes one |
 | `GET`, `POST /machines/:name/keys`; `DELETE …/:id` | admin | Lists a machine's keys, makes one given the admin's `password` and an optional `label`, or revokes one |
-| `GET /healthz` | anyone | Says that the service is up |
+| `GET /healthz` | anyone | Says that the service is up, and isn't behind in recording missed slots |
 
 Times are in RFC 3339. Runs and slots are listed newest first. Each list but that of keys takes
 `?limit=` (100, up to 1,000), and has a `next` to pass as `?cursor=`. NOTES.md has the finer rules.
+
+## If the disk fills up
+Uploads get 507, and missed slots can't be recorded. From a minute after such a slot's grace period
+ends, `/healthz` gives 503, and the routes that show jobs, missing slots or incidents give 503
+`behind`. You can still list, download and delete logs. Once there's room, the service catches up by
+itself, starting within a minute. It gives the same 503s while it catches up after a long outage.
+
+**Alerts may wait until there's room, and none says that the disk is full,** so have something else
+watch `/healthz`.
 
 ## If the server's clock is wrong
 Once the clock is corrected, so are the missing lists and `overdue`. The limit is that the service
@@ -108,8 +117,7 @@ isn't taken back. Once the clock is corrected, a new miss or a failed run opens 
 
 ## What's proved, and what isn't
 The proofs take the word of Stet's libraries for the store and the calendar, and have three limits:
-- They cover what a change saves, not that it can be saved. **While the disk is full, no slot is
-  recorded as missing,** so it isn't listed, and has no incident or alert, until there's room again.
+- They cover what a change saves, not that it can be saved, as it can't on a full disk.
 - Times are those of the server's clock, even if that's wrong.
 - A run's start is the time that its upload gives, which the wrapper rounds down to the second. The
   "newest" log is the one with the latest start, even if a wrong clock put that in the future.
@@ -140,6 +148,10 @@ The proofs take the word of Stet's libraries for the store and the calendar, and
 - Each slot is due to be checked by the end of its grace period, and the checks skip none. Starting
   from an empty store, every checked slot is recorded as filled or missing. That a check runs when
   it's due is only tested.
+- Starting from an empty store, a job counts as behind if it has a slot whose grace period ended two
+  minutes ago, and that isn't recorded as filled or missing. Finding such jobs among the others,
+  that the routes and `/healthz` then give 503, and that they otherwise don't, are only tested. So
+  is being behind with an incident after the clock is set back.
 
 **Proved of incidents and alerts:**
 - Starting from no incidents, a job never has two that are open, and a paused job has none.

@@ -1,6 +1,7 @@
 // What the service says while it can't record what has happened.
 import server/scenarios {
-  Reply, TestClient, anonymous, becomes_true, checkpoint, kill, main_host, set_disk_fault, wait,
+  Reply, TestClient, anonymous, becomes_true, checkpoint, kill, main_host, move_clock,
+  set_disk_fault, wait,
 }
 import ./scenes {
   alerts_since, downloaded, incidents_at, job_json, log_path, send_log, skip_to, times_in,
@@ -57,6 +58,46 @@ test "a longer grace period doesn't hide a miss that couldn't be recorded" with 
     wait(2m)
     expect times_in(admin.get("/missing"), "missing", "slot") == ["03-01T10:00"]
     expect incidents_at(admin) == ["missed 10:00:00 null open"]
+  })
+}
+
+test "a full disk refuses nothing until there's a miss, and then not another job's own routes"
+    with scenarios {
+  with_job("@hourly", (admin, db1) => {
+    _ = admin.put("/jobs/audit", job_json("@daily"))
+    skip_to("03-01T10:00:00")
+    expect send_log(db1, "03-01T10:00:00").status() == 201
+    fill_disk()
+    skip_to("03-01T11:09:00")
+    expect health() == 200 and reports.all(path => admin.get(path).status() == 200)
+
+    skip_to("03-01T11:11:55")
+    expect health() == 503 and reports.all(path => says_behind(admin.get(path)))
+    expect says_behind(admin.put("/jobs/backup", job_json("@hourly")))
+    expect admin.get("/jobs/audit{each("", "/missing", "/incidents")}").status() == 200
+    expect admin.get("/jobs/other").status() == 404
+  })
+}
+
+test "the service is behind while it can't record that the clock was set back" with scenarios {
+  with_job("@hourly", (admin, db1) => {
+    skip_to("03-01T15:30:00")
+    expect send_log(db1, "03-01T15:30:00").status() == 201
+    set_disk_fault(:full)
+    skip_to("03-01T09:30:00")
+    skip_to("03-01T10:12:00")
+    expect health() == 503 and reports.all(path => says_behind(admin.get(path)))
+    set_disk_fault(:ok)
+    expect becomes_true(2m, () => health() == 200)
+  })
+}
+
+test "with room, a jump of the clock only delays a reply" with scenarios {
+  with_job("@hourly", (admin, _) => {
+    move_clock(90m)
+    expect times_in(admin.get("/missing"), "missing", "slot") == ["03-01T10:00"]
+    move_clock(-1h)
+    expect admin.get("/jobs/backup").json_at("overdue") == "false"
   })
 }
 

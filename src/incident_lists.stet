@@ -2,6 +2,7 @@
 import json { Json }
 import server/http { Request, SignedIn }
 import server/verbs { Verbs }
+import ./backlog
 import ./job { Name }
 import ./paging { Paging }
 import ./state { Closer, database, Incident, IncidentKey }
@@ -46,6 +47,7 @@ data Filter is http.Query { open: Bool = false }
 
 // Both lists have the most recently opened first.
 fn list_all(_: SignedIn<Text>, request: Request, filter: Filter, paging: Paging) -> IncidentPage {
+  backlog.expect_caught_up(none)
   database.read(request, state => {
     rows = if filter.open {
       state.incidents.all_by(it => it.open_by_id)
@@ -65,6 +67,7 @@ fn list_for_job(
   filter: Filter,
   paging: Paging,
 ) -> IncidentPage {
+  backlog.expect_caught_up(name)
   database.read(request, state => {
     _ = state.job(name)
     page = if filter.open {

@@ -3,6 +3,7 @@ import error
 import json { Json }
 import server/http { Request, Response, SignedIn }
 import server/verbs { Verbs }
+import ./backlog
 import ./cron { Cron }
 import ./incident_lists { IncidentView }
 import ./incidents
@@ -73,6 +74,7 @@ fn define(caller: SignedIn<Text>, request: Request, name: Name, form: JobForm) -
     is_paused: form.paused,
   }
 
+  backlog.expect_caught_up(name)  // The reply shows the job.
   database.write(request, caller, (state, tx) => {
     was_paused = state.jobs.get(name)?.definition.is_paused == true
     existed = state.jobs.update(name, job => job.redefine(definition, tx.now))
@@ -95,6 +97,7 @@ fn read_cron(text: Str) -> Cron {
 }
 
 fn show(_: SignedIn<Text>, request: Request, name: Name) -> JobView {
+  backlog.expect_caught_up(name)
   now = Clock.now()
   database.read(request, state => view(state, name, state.job(name), now))
 }
@@ -103,6 +106,7 @@ data JobPage { jobs: List<JobView>, next: Text? }
 JobPage is Json { writes_null = true }
 
 fn list(_: SignedIn<Text>, request: Request, paging: Paging) -> JobPage {
+  backlog.expect_caught_up(none)
   now = Clock.now()
   database.read(request, state => {
     page =

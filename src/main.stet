@@ -14,6 +14,7 @@ import server/members
 import server/saved_state
 import server/saved_state_disk
 import ./alerts
+import ./backlog
 import ./incident_lists
 import ./incidents
 import ./jobs
@@ -47,7 +48,7 @@ fn add_routes(edit router: http.Router<Text>, receiver: web.Site?) {
   incidents.add_reviews(edit router)
   if receiver is some(site) { alerts.add_sending(edit router, site) }
   pruning.add_nightly_work(edit router)
-  router.health("/healthz", () => true)
+  router.health("/healthz", backlog.is_healthy)
 }
 
 fn sign_in(request: http.SignInRequest) -> auth.SignIn<Text> {

@@ -5,6 +5,7 @@ import server/jobs
 import server/rules
 import server/saved_state { Tx }
 import server/verbs { Verbs }
+import ./backlog
 import ./incidents
 import ./job { Job, Name }
 import ./paging { Paging }
@@ -119,6 +120,7 @@ data Window is http.Query { since: Moment = Moment.epoch() }
 
 // Both lists have the latest slot first.
 fn list_all(_: SignedIn<Text>, request: Request, window: Window, paging: Paging) -> MissingPage {
+  backlog.expect_caught_up(none)
   now = Clock.now()
   database.read(request, state => {
     slots = state.slots.all_by(it => it.missing_by_time).from(window.since).through(now).reversed()
@@ -134,6 +136,7 @@ fn list_for_job(
   window: Window,
   paging: Paging,
 ) -> MissingPage {
+  backlog.expect_caught_up(name)
   now = Clock.now()
   database.read(request, state => {
     _ = state.job(name)

@@ -191,7 +191,7 @@ pub spec fn State.is_owed(self, key: SlotKey, now: Moment) -> Bool {
 }
 
 // Each slot that's marked as checked is recorded as filled or missing.
-spec fn State.records_checked_slots(self) -> Bool {
+pub spec fn State.records_checked_slots(self) -> Bool {
   every key: SlotKey {
     if @jobs.row(key.0) is some(job)
         and job.schedule.has_slot(key.1)
