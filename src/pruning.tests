@@ -8,7 +8,7 @@ import ./cron { at, valid }
 import ./job { Definition, Job }
 import ./logs as log_routes
 import ./retention { Few, FiledLog, Policy, kept_by_model }
-import ./scenes { job_json, run_path, send_log, skip_to, times_in, with_job }
+import ./scenes { downloaded, job_json, log_path, run_path, send_log, skip_to, times_in, with_job }
 import ./uploads
 
 fn kept_logs(person: TestClient) -> List<Text> {
@@ -209,5 +209,53 @@ test "a full disk at midnight only delays pruning" with scenarios {
     skip_to("03-02T00:00:00")
     set_disk_fault(:ok)
     expect becomes_true(5m, () => kept_logs(admin) == ["03-01T08:00"])
+  })
+}
+
+// Runs a scene with a nightly job that has logs of these days from a clock that was ahead. That has
+// been set back to 1 March.
+fn after_clock_was_ahead(days_kept: Int, dates: [Str], scene: fn(TestClient, TestClient)) {
+  with_job("0 2 * * *", (admin, db1) => {
+    keep = "\"days\":{days_kept},\"weeks\":0,\"months\":0"
+    job = job_json("0 2 * * *").replace(`"days":2,"weeks":2,"months":2`, keep)
+    expect admin.put("/jobs/backup", job).int_at("keep.months") == 0
+    for date in dates { run_on(db1, date) }
+    skip_to("03-01T12:00:00")
+    scene(admin, db1)
+  })
+}
+
+fn run_on(machine: TestClient, date: Str) {
+  skip_to("{date}T02:00:01")
+  expect send_log(machine, "{date}T02:00:01", date).status() == 201
+}
+
+test "a log from a clock that was ahead doesn't take the place of the real newest" with scenarios {
+  after_clock_was_ahead(1, ["03-09"], (admin, db1) => {
+    run_on(db1, "03-02")
+    skip_to("03-03T00:00:00")
+    for date in ["03-02", "03-09"] { expect downloaded(admin, "{date}T02:00:01") == date }
+
+    run_on(db1, "03-03")
+    skip_to("03-04T00:00:00")
+    for date in ["03-03", "03-09"] { expect downloaded(admin, "{date}T02:00:01") == date }
+    expect downloaded(admin, "03-02T02:00:01") == "410 pruned"
+
+    skip_to("03-09T00:00:00")
+    expect kept_logs(admin) == ["03-09T02:00", "03-03T02:00"]
+    skip_to("03-10T00:00:00")
+    expect kept_logs(admin) == ["03-09T02:00"]
+  })
+}
+
+test "logs from a clock that was ahead use up none of the days, and the last can't be deleted"
+    with scenarios {
+  after_clock_was_ahead(2, ["03-09", "03-10"], (admin, db1) => {
+    for date in ["03-02", "03-03", "03-04"] { run_on(db1, date) }
+    skip_to("03-05T00:00:00")
+    expect kept_logs(admin) == ["03-10T02:00", "03-09T02:00", "03-04T02:00", "03-03T02:00"]
+    expect downloaded(admin, "03-02T02:00:01") == "410 pruned"
+    refusal = admin.delete(log_path("03-10T02:00:01"))
+    expect refusal.status() == 409 and refusal.text_at("error") == "newest_log"
   })
 }
