@@ -141,8 +141,22 @@ type Start = Int where 0 <= it <= 280
 type GraceDays = Int where 0 <= it <= 6
 type BatchSize = Int where 1 <= it <= 3
 
-// `delete` has a place among the logs that are left.
-type Step = upload(Start, GraceDays) | keep(Few, Few, Few) | delete(u8) | night | batch(BatchSize)
+// How far the clock is behind a log's start.
+table Lead  | time: Duration {
+  zero      | 0s
+  allowed   | 5m
+  just_over | 5m + 1ms
+  days      | 100h
+}
+
+// `delete` and `set_clock` have a place among the logs that are left.
+type Step =
+  | upload(Start, GraceDays)
+  | keep(Few, Few, Few)
+  | delete(u8)
+  | set_clock(u8, Lead)
+  | night
+  | batch(BatchSize)
 
 // Logs arrive in any order. Each comes under a grace period of its own, which decides whether it's
 // filed under the Monday before it.
@@ -179,12 +193,17 @@ test "each batch removes only what a plain model would, whatever happens between
           }
         }
       }
+      :set_clock(place, lead) => if not logs.is_empty() {
+        tx = saved_state.fake_tx("", logs[Int(place) % logs.size].started_at - lead.time)
+      }
       :night => {
         begin_night(edit state, edit tx)
         is_due = true
       }
       :batch(limit) => if is_due {
-        wanted = kept_by_model(keep, logs)
+        ahead = logs.map(log => log.started_at).filter(start => start - tx.now > 5m)
+        others = logs.filter(log => not ahead.has(log.started_at))
+        wanted = kept_by_model(keep, others) + ahead.sorted()
         prune_some(edit state, edit tx, "a", limit)
         left = state.kept("a")
         expect wanted.all(start => left.has(start))

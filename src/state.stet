@@ -398,6 +398,17 @@ pub State is saved_state.Stored {
         }
       }
 
+      // Pruning only removes a log if it leaves the job a newer one that isn't from the future.
+      proved require every key: RunKey {
+        if before.logs.row(key) is not none
+            and logs.row(key) is none
+            and deleted_logs.row(key) is none {
+          any newer: Moment {
+            key.1 < newer <= tx.now + 5m and logs.row((key.0, newer)) is not none
+          }
+        }
+      }
+
       // A change that deletes a log does nothing else.
       proved require every key: RunKey {
         if deleted_logs.row(key) != before.deleted_logs.row(key) {
