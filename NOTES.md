@@ -1,10 +1,7 @@
 # Notes
 
 ## Open questions about the spec
-1. Should an admin be able to delete a job's newest log? The ticket for deleting logs makes no
-   exception for it, but doesn't lift rule 5 either. For now the rule stands, and the request gets
-   409 `newest_log`. So a secret in the newest log can be downloaded until a later run is uploaded
-   and the admin tries again, which for a paused or a monthly job may take a run by hand.
+None.
 
 ## Rules that must always hold
 1. The next slot after a moment is strictly later than it and matches every field of the
@@ -13,8 +10,10 @@
 3. A slot is reported missing only if it's in its job's schedule and its grace period has passed
    with no run, and every such slot is reported.
 4. Pruning keeps exactly the newest log of each retained day, week and month, up to the job's
-   counts, going by the logs that are left.
-5. A job's newest log is never deleted.
+   counts, going by the logs that are left. It leaves alone a log whose start is over five minutes
+   ahead of the clock, and prunes the others as if that weren't there.
+5. Pruning never removes a job's newest log, and one from the future can't take its place. Even an
+   admin can't delete the log with a job's latest start.
 6. A run that was accepted stays in the history, even after its log is pruned or deleted.
 7. Only a job's own machine can upload its runs, and only the team's people can read them.
 8. However often an upload is tried, it makes at most one run.

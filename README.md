@@ -59,9 +59,10 @@ If a log holds something that it shouldn't, an admin can delete it:
     api /jobs/backup/runs/$started_at/log -X DELETE
 
 Its run stays in the history, with `log_kept` false, and its file is gone within a few minutes.
-**A job's newest log can't be deleted,** and gets 409 `newest_log`. Run the job again first, or wait
-for its next run. Change a leaked password anyway: the log may have been downloaded or backed up, a
-download that has begun isn't cut off, and the run's checksum lets someone test guesses at the log.
+**A job's newest log can't be deleted,** and gets 409 `newest_log`. That's the one with the latest
+start, even if a wrong clock put it in the future. Run the job again first, or wait for its next
+run. Change a leaked password anyway: the log may have been downloaded or backed up, a download that
+has begun isn't cut off, and the run's checksum lets someone test guesses at the log.
 
 ## Routes
 | Route | Caller | What it does |
@@ -106,6 +107,11 @@ and replaces whatever the job had after that time.
 Slots that a wrong clock passed stay in the store, and the lists skip those that the job no longer
 has. That adds about a second for each half a million.
 
+**Pruning leaves alone a log whose start is over five minutes ahead of the clock,** and prunes the
+others as if it weren't there. Until its time comes, such a log takes up room, and the last of them
+can't be deleted. After that it's a log like any other, so it can be kept in place of a real one. So
+can a log at a midnight that passes while the clock is still ahead.
+
 **An incident that a wrong clock opened may stay open until the job's next success,** and its alert
 isn't taken back. Once the clock is corrected, a new miss or a failed run opens one as usual.
 - Setting the clock back closes no incident, and opens none for a failure that had come by the time
@@ -119,8 +125,7 @@ isn't taken back. Once the clock is corrected, a new miss or a failed run opens 
 The proofs take the word of Stet's libraries for the store and the calendar, and have three limits:
 - They cover what a change saves, not that it can be saved, as it can't on a full disk.
 - Times are those of the server's clock, even if that's wrong.
-- A run's start is the time that its upload gives, which the wrapper rounds down to the second. The
-  "newest" log is the one with the latest start, even if a wrong clock put that in the future.
+- A run's start is the time that its upload gives, which the wrapper rounds down to the second.
 
 **Proved of schedules:**
 - An expression that's accepted matches just the minutes that all five of its fields list. Reading
@@ -170,18 +175,20 @@ The proofs take the word of Stet's libraries for the store and the calendar, and
 
 **Proved of pruning:**
 - Each log is filed under its run's slot, or under its start if it has none, and stays so.
-- Retention keeps a job's newest log, and the newest of each of the latest days, weeks and months
-  that have a log, up to the job's counts. No change, by any route or background job, removes one of
-  those, unless it records the log as deleted. Nor does any remove a log without leaving the job a
-  newer one.
+- Retention keeps every log that starts over five minutes ahead of the clock. Of a job's others, it
+  keeps the newest, and the newest of each of the latest days, weeks and months that have one, up to
+  the job's counts. No change, by any route or background job, removes a log that it keeps, unless
+  it records the log as deleted.
+- No change removes a log without leaving the job a newer one. Unless the log is recorded as
+  deleted, that newer one is at most five minutes ahead of the clock.
 - A night begins with every job. Each batch removes some of one job's other logs, and doesn't change
-  which are to be kept. The job's night only ends when exactly those are left, going by its logs and
-  counts at the last batch. That nights begin at midnight, that the batches are run, and that the
-  files are freed are only tested.
+  which are to be kept. The job's night only ends when exactly those are left, going by its logs,
+  its counts and the clock at the last batch. That nights begin at midnight, that the batches are
+  run, and that the files are freed are only tested.
 
 **Proved of deleting:**
-- Deleting removes any kept log but its job's newest, and records it as deleted. If the log is
-  already gone, or the deletion is refused, nothing changes.
+- Deleting removes any kept log but the one with its job's latest start, and records it as deleted.
+  If the log is already gone, or the deletion is refused, nothing changes.
 - That record stays, and no change brings back a deleted or a pruned log.
 - A change that deletes a log changes no other log, and no job, run, slot, incident or alert.
 - Looking up a log to download refuses a deleted one, and finds any that's kept. That the routes use
@@ -215,5 +222,5 @@ on the team can still lower a job's `keep`, and so have all but its newest log p
 - That no alert holds any of a log, and that the path of `ALERT_URL` isn't logged.
 
 Missing slots, incidents and pruning are also compared with plain models, with late uploads, with
-grace periods and counts that change along the way, and for the first two, with a clock that jumps.
-Pruning's model has deletions too.
+grace periods and counts that change along the way, and with a clock that jumps. Pruning's model has
+deletions too.

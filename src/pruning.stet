@@ -5,6 +5,7 @@ import server/jobs
 import server/saved_state { Tx }
 import ./retention { FiledLog }
 import ./state { database, RunKey, State }
+import ./uploads { max_clock_lead }
 
 // Freeing a file edits about five rows, and a change should edit fewer than 10,000.
 const removals_per_change = 1000
@@ -40,7 +41,9 @@ fn prune_some(edit state: State, edit tx: Tx, name: Str, limit: Size) {
   // It only removes logs of this job that retention doesn't keep.
   claim every key: RunKey {
     identical(state.logs.row(key), (old state).logs.row(key))
-      or (key.0 == name and state.logs.row(key) is none and not (old state).should_keep(key))
+      or (key.0 == name
+        and state.logs.row(key) is none
+        and not (old state).should_keep(key, tx.now))
   }
 
   // Whatever the rule says, a log only goes if the job still has a newer one.
@@ -52,7 +55,7 @@ fn prune_some(edit state: State, edit tx: Tx, name: Str, limit: Size) {
 
   // The next batch will pick the same logs to keep.
   claim every start: Moment {
-    state.should_keep((name, start)) == (old state).should_keep((name, start))
+    state.should_keep((name, start), tx.now) == (old state).should_keep((name, start), tx.now)
   }
 
   // The job's night only ends when no other log is left, and until then each batch removes some.
@@ -63,13 +66,14 @@ fn prune_some(edit state: State, edit tx: Tx, name: Str, limit: Size) {
       }
     } else {
       every start: Moment {
-        (state.logs.row((name, start)) is not none) == (old state).should_keep((name, start))
+        (state.logs.row((name, start)) is not none)
+          == (old state).should_keep((name, start), tx.now)
       }
     }
   }
 
   tx.allow_when_full()
-  unwanted = unwanted_logs(state, name)
+  unwanted = unwanted_logs(state, name, tx.now)
   for done, started_at in unwanted.first_items(limit) {
     invariant every key: RunKey {
       identical(
@@ -95,44 +99,48 @@ fn prune_some(edit state: State, edit tx: Tx, name: Str, limit: Size) {
     _ = state.to_prune.update(name, due => { due += 1ms })
   }
 
-  proof same_logs_are_kept(old state, state, name)
-  proof retention.has_newest((old state).logs_of(name))
+  proof same_logs_are_kept(old state, state, name, tx.now)
+  proof retention.has_newest((old state).logs_of(name, tx.now))
 }
 
-proof fn same_logs_are_kept(before: State, after: State, name: Str) {
+proof fn same_logs_are_kept(before: State, after: State, name: Str, now: Moment) {
   require identical(after.jobs, before.jobs)
   require every start: Moment {
     identical(after.logs.row((name, start)), before.logs.row((name, start)))
-      or (after.logs.row((name, start)) is none and not before.should_keep((name, start)))
+      or (after.logs.row((name, start)) is none and not before.should_keep((name, start), now))
   }
 
   claim every start: Moment {
-    after.should_keep((name, start)) == before.should_keep((name, start))
+    after.should_keep((name, start), now) == before.should_keep((name, start), now)
   }
 
   if before.jobs.row(name) is some(job) {
-    retention.same_logs_are_kept(job.definition.keep, before.logs_of(name), after.logs_of(name))
+    retention.same_logs_are_kept(
+      job.definition.keep,
+      before.logs_of(name, now),
+      after.logs_of(name, now),
+    )
   }
 }
 
 // Returns the starts of the runs whose logs the job doesn't keep.
-fn unwanted_logs(state: State, name: Str) -> List<Moment> {
+fn unwanted_logs(state: State, name: Str, now: Moment) -> List<Moment> {
   claim fails == (state.jobs.row(name) is none)
   claim if succeeds {
     every start: Moment {
       result.has(start)
-        == (state.logs.row((name, start)) is not none and not state.should_keep((name, start)))
+        == (state.logs.row((name, start)) is not none and not state.should_keep((name, start), now))
     }
   }
 
   policy = state.job(name).definition.keep
-  logs = newest_first(state, name)
-  proof retention.same_logs_are_kept(policy, state.logs_of(name), logs)
+  logs = newest_first(state, name, now)
+  proof retention.same_logs_are_kept(policy, state.logs_of(name, now), logs)
   var unwanted = List<Moment>()
   for i, is_kept in policy.keeps(logs) {
     invariant every start: Moment {
       unwanted.has(start) == any j in 0..i {
-        logs[j].started_at == start and not state.should_keep((name, start))
+        logs[j].started_at == start and not state.should_keep((name, start), now)
       }
     }
 
@@ -142,23 +150,25 @@ fn unwanted_logs(state: State, name: Str) -> List<Moment> {
   unwanted
 }
 
-fn newest_first(state: State, name: Str) -> List<FiledLog> {
+// Leaves out a log that would be refused now as in the future. If it was accepted while the clock
+// was ahead, it would otherwise be kept in place of the real ones.
+fn newest_first(state: State, name: Str, now: Moment) -> List<FiledLog> {
   claim retention.is_newest_first(result)
-  claim every log in result { state.has_log(name, log) }
+  claim every log in result { state.has_log(name, log, now) }
   claim every log: FiledLog {
-    if state.has_log(name, log) { result.has(log) }
+    if state.has_log(name, log, now) { result.has(log) }
   }
 
   var logs = List<FiledLog>()
-  for row in state.logs.all().under(name).reversed() {
+  for row in state.logs.all().under(name).through((name, now + max_clock_lead)).reversed() {
     invariant every key: RunKey {
       if _rest.rows_left().get(key) is not none {
-        key.0 == name and every log in logs { key.1 < log.started_at }
+        key.0 == name and key.1 <= now + 5m and every log in logs { key.1 < log.started_at }
       }
     }
 
     invariant every log: FiledLog {
-      if state.has_log(name, log) {
+      if state.has_log(name, log, now) {
         logs.has(log) or _rest.rows_left().get((name, log.started_at)) is not none
       }
     }

@@ -154,31 +154,35 @@ pub fn State.has_newer_log(self, key: RunKey) -> Bool {
   @logs.all().under(key.0).after(key).limit(1).keys().first() is not none
 }
 
-// Whether this log is stored, and the retention rule keeps it under its job's counts.
-pub spec fn State.should_keep(self, key: RunKey) -> Bool {
+// Whether this log is stored, and is either over five minutes ahead of the clock, or kept by the
+// retention rule under its job's counts.
+pub spec fn State.should_keep(self, key: RunKey, now: Moment) -> Bool {
   @jobs.row(key.0) is some(job)
     and @logs.row(key) is some(log)
-    and job.definition.keep.should_keep(@logs_of(key.0), FiledLog {
+    and (key.1 > now + 5m or job.definition.keep.should_keep(@logs_of(key.0, now), FiledLog {
       started_at: key.1,
       filed_at: log.filed_at,
-    })
+    }))
 }
 
-pub spec fn State.logs_of(self, name: Str) -> [FiledLog] {
+// The logs that retention chooses among.
+pub spec fn State.logs_of(self, name: Str, now: Moment) -> [FiledLog] {
   opaque
 
-  claim every log in result { @has_log(name, log) }
+  claim every log in result { @has_log(name, log, now) }
   claim every log: FiledLog {
-    if @has_log(name, log) { result.has(log) }
+    if @has_log(name, log, now) { result.has(log) }
   }
 
   @logs.entries()
-    .filter(((key, _)) => key.0 == name)
+    .filter(((key, _)) => key.0 == name and key.1 <= now + 5m)
     .map(((key, log)) => FiledLog { started_at: key.1, filed_at: log.filed_at })
 }
 
-pub spec fn State.has_log(self, name: Str, log: FiledLog) -> Bool {
-  @logs.row((name, log.started_at)) is some(row) and row.filed_at == log.filed_at
+pub spec fn State.has_log(self, name: Str, log: FiledLog, now: Moment) -> Bool {
+  log.started_at <= now + 5m
+    and @logs.row((name, log.started_at)) is some(row)
+    and row.filed_at == log.filed_at
 }
 
 pub spec fn State.has_slot(self, key: SlotKey) -> Bool {
@@ -393,7 +397,7 @@ pub State is saved_state.Stored {
     if not tx.skips_proof {
       // A log that retention keeps only goes if an admin deletes it.
       proved require every key: RunKey {
-        if before.should_keep(key) and logs.row(key) is none {
+        if before.should_keep(key, tx.now) and logs.row(key) is none {
           before.deleted_logs.row(key) is none and deleted_logs.row(key) is not none
         }
       }
