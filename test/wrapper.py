@@ -3,6 +3,7 @@
 import contextlib
 import functools
 import http.server
+import io
 import itertools
 import json
 import os
@@ -137,12 +138,12 @@ def proxy(*plans):
             server.shutdown()
 
 
-def forward(client):
+def forward(client, read=io.BufferedReader.read):
     """Passes a whole request on to the archive, and returns its reply."""
     with client.makefile("rb") as stream:
         head = b"".join(itertools.takewhile(bytes.strip, stream))
         client.sendall(b"HTTP/1.1 100 Continue\r\n\r\n")
-        body = stream.read(int(re.search(rb"Content-Length: (\d+)", head)[1]))
+        body = read(stream, int(re.search(rb"Content-Length: (\d+)", head)[1]))
     head = head.replace(b"Expect: 100-continue\r\n", b"") + b"Connection: close\r\n\r\n"
     with socket.create_connection(("127.0.0.1", int(os.environ["PORT"]))) as archive:
         archive.sendall(head + body)
@@ -211,12 +212,16 @@ class Run:
             preexec_fn=prepare,
         )
 
-    def finish(self):
+    def finish(self, timeout=60):
         """Waits for the wrapper, and notes what it printed and what it stored."""
-        self.printed = self.process.communicate(timeout=60)[0]
+        try:
+            self.printed = self.process.communicate(timeout=timeout)[0]
+        except subprocess.TimeoutExpired:
+            os.killpg(self.process.pid, signal.SIGKILL)
+            raise
         self.status = self.process.returncode
         waits = Path(f"{self.temporary}.waits")
-        self.waited = sum(map(int, waits.read_text().split())) if waits.exists() else 0
+        self.waited = sum(map(float, waits.read_text().split())) if waits.exists() else 0
         runs = f"/jobs/{self.job}/runs"
         self.stored = [
             (run["exit_code"], call("GET", f"{runs}/{run['started_at']}/log"))
