@@ -5,6 +5,8 @@ The wrapper's clock and the service's go ten times as fast here. slow/waits.sh r
 """
 import concurrent.futures
 import contextlib
+import functools
+import itertools
 import os
 import random
 import shutil
@@ -13,7 +15,7 @@ import time
 import unittest
 from pathlib import Path
 
-from wrapper import Run, forward, proxy, setUpModule, with_command
+from wrapper import Run, forward, pass_on, proxy, refuse, reset, setUpModule, with_command
 
 IS_REAL_TIME = "REAL_TIME" in os.environ
 SPEED = 1 if IS_REAL_TIME else 10
@@ -73,14 +75,58 @@ def read_steadily(client):
     client.sendall(forward(client, read))
 
 
+def fall_silent(client, read=0, say=b""):
+    """Reads and says this much, and then nothing for longer than the wrapper may wait."""
+    client.sendall(say)
+    while read > 0 and (part := client.recv(read)):
+        read -= len(part)
+    time.sleep(200 / SPEED)
+
+
+def give_up_late(client, end):
+    """Does what a proxy in front of a frozen service would."""
+    time.sleep(50 / SPEED)
+    end(client)
+
+
+def break_late(client):
+    """Reads steadily for two minutes, and then breaks the connection."""
+    for _ in range(120):
+        client.recv(50_000)
+        time.sleep(1 / SPEED)
+    reset(client)
+
+
 class Waits(unittest.TestCase):
     """Each case is the size of a log, a service, and whether the log should be stored there."""
 
     def cases(self):
-        yield "switched off", 6, switched_off(), False
-        yield "frozen", 6, frozen(), False
-        yield "a late reply", 6, following(reply_late), True
-        yield "a slow upload", 24_000_000, following(read_steadily), True
+        go_on = b"HTTP/1.1 100 Continue\r\n\r\n"
+        silences = {
+            "at once": fall_silent,
+            "in the body": functools.partial(fall_silent, read=3000, say=go_on),
+            "in the reply": functools.partial(fall_silent, say=go_on + b"HTTP/1.1 201 Created\r\n"),
+        }
+        ends = {"504": functools.partial(refuse, status=504), "reset": reset}
+
+        # The system's buffers hold all of the smaller logs, long before the service has read them.
+        for size in [6, 1_000_000, 24_000_000]:
+            yield f"switched off, {size}", size, switched_off(), False
+            yield f"frozen, {size}", size, frozen(), False
+            for (place, silence), breaks in itertools.product(silences.items(), [0, 6]):
+                plans = [reset] * breaks + [silence]
+                yield f"silent {place}, try {len(plans)}, {size}", size, following(*plans), False
+            for name, end in ends.items():
+                plans = [functools.partial(give_up_late, end=end)] * 5 + [pass_on]
+                yield f"a late {name}, {size}", size, following(*plans), False
+
+            for breaks in [0, 5]:
+                plans = [reset] * breaks + [reply_late]
+                yield f"a late reply, try {len(plans)}, {size}", size, following(*plans), True
+            if size > 6:
+                yield f"a slow upload, {size}", size, following(read_steadily), True
+
+        yield "a slow upload that breaks", 24_000_000, following(break_late, pass_on), True
 
     def test_a_log_is_stored_however_slowly_or_printed_within_three_minutes(self):
         self.output = random.Random(1).randbytes(24_000_000)
