@@ -30,6 +30,7 @@ None.
     crash.
 15. Deleting a log changes no other log, no slot and no incident, and makes no alert.
 16. The service never says that all is well because it couldn't record that it isn't.
+17. A job's output is stored or printed without a long wait on a silent service.
 
 ## Other rules
 - An expression has five fields with lists, ranges, steps and three-letter names, or is a shorthand
@@ -112,7 +113,8 @@ None.
   `keep`, and 10,000 jobs. A run whose log is refused isn't recorded, so its slot goes missing.
 - The wrapper retries for about a minute if the service is down or busy, or the connection breaks,
   and says nothing if a try succeeds. After that, or at once on a refusal such as 401, 404 or 409,
-  it prints the log, and the slot goes missing.
+  it prints the log, and the slot goes missing. Time that a try spends waiting for an answer counts
+  toward that minute, so one that times out is usually the last.
 - Of output over 256 MiB, the wrapper uploads the first 100 MiB, a newline, the line
   `archive-run: N bytes left out`, and the last 100 MiB. It prints one line to say so, and if the
   upload fails, it prints that shortened log.

@@ -36,6 +36,12 @@ mail. Of a log over 256 MiB, it keeps the first and last 100 MiB. A job with no 
     api /jobs/backup/runs/$started_at/log
     api /missing
 
+If nothing answers, the wrapper prints the log within three minutes of the job's end. It doesn't cut
+off an upload that's moving, though the service allows an hour for one. **It takes 80 seconds with
+no sign of movement for silence,** and it can't see what happens to bytes that the other end has
+already taken in, as a proxy may. Without Linux's /proc, it can't see those in its own machine's
+buffers either, and it doesn't retry an upload that breaks after more than about a minute.
+
 ## Incidents and alerts
 An incident opens when a job's latest outcome is a missed slot, or a run whose exit code isn't 0.
 It stays open through further failures, and closes when a success becomes the latest outcome or the
@@ -211,6 +217,8 @@ on the team can still lower a job's `keep`, and so have all but its newest log p
 - That the wrapper stores or prints all that a job writes, or both ends of a log over 256 MiB, and
   that it retries when a connection breaks. It drops output that comes over five seconds after the
   job ends. Its tests need python3.
+- How long the wrapper waits for a service that's silent or slow. `stet test --scripts` tries that
+  at ten times the speed, and slow/waits.sh in real time.
 - That the slots which a longer grace period had left listed in older data stay listed.
 - That a removed person loses access, and that the latest admin can remove the earlier ones.
 - That no reply tells another machine or a stranger that a job or a run exists.

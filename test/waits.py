@@ -15,7 +15,7 @@ import time
 import unittest
 from pathlib import Path
 
-from wrapper import Run, forward, pass_on, proxy, refuse, reset, setUpModule, with_command
+from wrapper import WRAPPER, Run, forward, pass_on, proxy, refuse, reset, setUpModule, with_command
 
 IS_REAL_TIME = "REAL_TIME" in os.environ
 SPEED = 1 if IS_REAL_TIME else 10
@@ -56,6 +56,14 @@ def following(*plans):
         yield url
 
 
+def without_proc():
+    """Returns a copy of the wrapper that finds no /proc, as on a system other than Linux."""
+    copy = Path("without-proc").resolve()
+    copy.write_text(WRAPPER.read_text().replace("/proc/", "/nowhere/"))
+    copy.chmod(0o755)
+    return copy
+
+
 def reply_late(client):
     reply = forward(client)
     time.sleep(45 / SPEED)
@@ -75,11 +83,8 @@ def read_steadily(client):
     client.sendall(forward(client, read))
 
 
-def fall_silent(client, read=0, say=b""):
-    """Reads and says this much, and then nothing for longer than the wrapper may wait."""
-    client.sendall(say)
-    while read > 0 and (part := client.recv(read)):
-        read -= len(part)
+def fall_silent(client, after):
+    after(client)
     time.sleep(200 / SPEED)
 
 
@@ -101,11 +106,10 @@ class Waits(unittest.TestCase):
     """Each case is the size of a log, a service, and whether the log should be stored there."""
 
     def cases(self):
-        go_on = b"HTTP/1.1 100 Continue\r\n\r\n"
-        silences = {
-            "at once": fall_silent,
-            "in the body": functools.partial(fall_silent, read=3000, say=go_on),
-            "in the reply": functools.partial(fall_silent, say=go_on + b"HTTP/1.1 201 Created\r\n"),
+        stages = {
+            "in the body": lambda client: client.sendall(b"HTTP/1.1 100 Continue\r\n\r\n"),
+            "after the body": forward,
+            "in the reply": lambda client: client.sendall(forward(client)[:30]),
         }
         ends = {"504": functools.partial(refuse, status=504), "reset": reset}
 
@@ -113,9 +117,9 @@ class Waits(unittest.TestCase):
         for size in [6, 1_000_000, 24_000_000]:
             yield f"switched off, {size}", size, switched_off(), False
             yield f"frozen, {size}", size, frozen(), False
-            for (place, silence), breaks in itertools.product(silences.items(), [0, 6]):
-                plans = [reset] * breaks + [silence]
-                yield f"silent {place}, try {len(plans)}, {size}", size, following(*plans), False
+            for (stage, after), breaks in itertools.product(stages.items(), [0, 6]):
+                plans = [reset] * breaks + [functools.partial(fall_silent, after=after)]
+                yield f"silent {stage}, try {len(plans)}, {size}", size, following(*plans), False
             for name, end in ends.items():
                 plans = [functools.partial(give_up_late, end=end)] * 5 + [pass_on]
                 yield f"a late {name}, {size}", size, following(*plans), False
@@ -128,6 +132,12 @@ class Waits(unittest.TestCase):
 
         yield "a slow upload that breaks", 24_000_000, following(break_late, pass_on), True
 
+        wrapper = without_proc()
+        yield "no /proc, switched off", 6, switched_off(), False, wrapper
+        yield "no /proc, frozen", 6, frozen(), False, wrapper
+        yield "no /proc, a late reply", 6, following(reply_late), True, wrapper
+        yield "no /proc, a slow upload", 24_000_000, following(read_steadily), True, wrapper
+
     def test_a_log_is_stored_however_slowly_or_printed_within_three_minutes(self):
         self.output = random.Random(1).randbytes(24_000_000)
         Path("output").write_bytes(self.output)
@@ -138,11 +148,12 @@ class Waits(unittest.TestCase):
             with self.subTest(name):
                 check.result()
 
-    def check(self, size, service, is_stored):
+    def check(self, size, service, is_stored, wrapper=WRAPPER):
         log = self.output[:size]
         with service as url:
             began = time.monotonic()
-            run = Run(f"head -c {size} output; exit 3", ARCHIVE_URL=url, PATH=self.path)
+            script = f"head -c {size} output; exit 3"
+            run = Run(script, wrapper=wrapper, ARCHIVE_URL=url, PATH=self.path)
             run.finish(timeout=360 if IS_REAL_TIME else 120)
             # At ten times the speed, the time that it takes to start each command would count too.
             seconds = time.monotonic() - began if IS_REAL_TIME else run.waited

@@ -188,7 +188,7 @@ def fill_disk():
 class Run:
     """Starts a shell script under the wrapper, as a new job with a process group of its own."""
 
-    def __init__(self, script, prepare=None, **settings):
+    def __init__(self, script, prepare=None, wrapper=WRAPPER, **settings):
         self.job = f"job{next(job_numbers)}"
         keep = {"days": 7, "weeks": 4, "months": 12}
         call("PUT", f"/jobs/{self.job}", {"machine": "db1", "cron": "* * * * *", "keep": keep})
@@ -203,7 +203,7 @@ class Run:
             **settings,
         }
         self.process = subprocess.Popen(
-            [WRAPPER, self.job, "sh", "-c", script],
+            [wrapper, self.job, "sh", "-c", script],
             env=self.settings,
             stdin=subprocess.DEVNULL,
             stdout=subprocess.PIPE,
@@ -435,7 +435,7 @@ class Environment(unittest.TestCase):
     def test_a_job_gets_every_variable_but_those_named_for_the_archive(self):
         words = set(re.findall(r"\b[A-Za-z_]\w*", WRAPPER.read_text()))
         names = {word for word in words if not word.lower().startswith("archive_")}
-        names -= {"self", "script", "prepare", "PATH", "TMPDIR"}  # Run uses these.
+        names -= {"self", "script", "prepare", "wrapper", "PATH", "TMPDIR"}  # Run uses these.
         run = Run("env", **dict.fromkeys(names, "mine")).finish()
         [(_, log)] = run.stored
         given = dict(line.split("=", 1) for line in log.decode().splitlines())

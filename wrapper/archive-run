@@ -10,6 +10,11 @@ set -e
 archive_max_bytes=268435456
 archive_end_bytes=104857600
 
+# A try is dropped after 80 seconds in which nothing moves. No try begins once 70 seconds have gone
+# in such silence and in the waits between tries. So a log is printed within three minutes.
+archive_max_silence=80
+archive_max_wait=70
+
 if [ $# -lt 2 ]; then
   echo "usage: archive-run JOB COMMAND [ARGUMENT...]" >&2
   exit 2
@@ -17,6 +22,16 @@ fi
 
 # The wrapper's own output may go to a disk that the job has filled, which mustn't stop the upload.
 warn() { echo "archive-run: $1" >&2 || true; }
+
+# Usage: ends_within PID COUNT SECONDS. Waits for the process for up to COUNT times that long.
+ends_within() {
+  archive_waits=0
+  while kill -0 "$1" 2>/dev/null; do
+    [ "$archive_waits" -lt "$2" ] || return 1
+    sleep "$3" || true
+    archive_waits=$((archive_waits + 1))
+  done
+}
 
 # The job would see a change to any variable that it inherits, so these all have a prefix.
 archive_job=$1
@@ -48,13 +63,7 @@ archive_status=0
 ("$@") >"$archive_folder/output" 2>&1 7<&- 8<&- || archive_status=$?
 
 # A daemon that the job started may hold the pipe open for good, so wait for five seconds at most.
-archive_waits=0
-while kill -0 "$archive_copier" 2>/dev/null && [ "$archive_waits" -lt 50 ]; do
-  sleep 0.1 || true
-  archive_waits=$((archive_waits + 1))
-done
-
-if [ "$archive_waits" -lt 50 ] && ! wait "$archive_copier"; then
+if ends_within "$archive_copier" 50 0.1 && ! wait "$archive_copier"; then
   warn "this log of $archive_job is cut short, since its disk couldn't hold it"
 fi
 
@@ -84,19 +93,64 @@ copy_log() {
   fi
 }
 
+# Prints how much of the log has been read, and how much is waiting to be sent on curl's sockets.
+# curl's own limit on silence can't see the second, which may be megabytes, and take minutes to go.
+# This needs Linux's /proc, and prints nothing without it.
+upload_progress() {
+  ls -l "/proc/$archive_curl/fd" | cat - /proc/self/fdinfo/4 /proc/net/tcp /proc/net/tcp6 | awk '
+    /socket:/ { sockets[$NF] }
+    $1 == "pos:" { print $2 }
+    ("socket:[" $10 "]") in sockets { print $5 }'
+}
+
+# Waits for curl, and sets archive_silence to the most seconds on end in which nothing moved.
+# Returns curl's status, or its code for a timeout.
+watch_curl() {
+  archive_silence=0 archive_still=0
+  ends_within "$archive_curl" 20 0.01 || archive_progress=$(upload_progress)
+  until ends_within "$archive_curl" 2 0.5; do
+    archive_earlier=$archive_progress
+    archive_progress=$(upload_progress)
+    archive_still=$((archive_still + 1))
+    [ "$archive_progress" = "$archive_earlier" ] || archive_still=0
+    [ "$archive_still" -le "$archive_silence" ] || archive_silence=$archive_still
+    if [ -n "$archive_progress" ] && [ "$archive_silence" -ge "$archive_max_silence" ]; then
+      kill -s KILL "$archive_curl"
+      echo "curl: stopped after $archive_silence seconds with no answer"
+      return 28
+    fi
+  done
+  wait "$archive_curl"
+}
+
+# Sends the log from file 4, with the key's header from file 3. Prints curl's output, and then
+# archive_silence on a line of its own.
+send_log() {
+  set -- --connect-timeout "$((archive_max_wait + 5))"
+  [ -n "$(upload_progress)" ] || set -- "$@" --speed-limit 1 --speed-time "$archive_max_silence"
+
+  # With its length given, a log that's cut off on the way can't pass for a whole one.
+  copy_log <&4 |
+    curl --silent --show-error --fail "$@" --header @/dev/fd/3 \
+      --header "Content-Length: $archive_size" --header Transfer-Encoding: --upload-file - \
+      --dump-header - --write-out '\n%{http_code}' \
+      "$ARCHIVE_URL/jobs/$archive_job/runs/$archive_started_at?exit_code=$archive_status" 2>&1 &
+  archive_curl=$!
+  trap 'kill -s KILL "$archive_curl"' INT QUIT  # A command in the background ignores these.
+  watch_curl || archive_curl_status=$?
+  printf '\n%s' "$archive_silence"
+  return "$archive_curl_status"
+}
+
 # Tries the upload once, and sets archive_outcome to stored, unavailable, refused or stranger.
 try_upload() {
-  # The key goes through a pipe, since other users can see a command's arguments. With its length
-  # given, a log that's cut off on the way can't pass for a whole one.
+  # The key goes through a pipe, since other users can see a command's arguments.
   archive_curl_status=0
-  archive_reply=$(printf 'Authorization: Bearer %s\n' "$archive_key" | {
-    copy_log 2>/dev/null |
-      curl --silent --show-error --fail --max-time 3600 --header @/dev/fd/3 \
-        --header "Content-Length: $archive_size" --header Transfer-Encoding: --upload-file - \
-        --dump-header - --write-out '\n%{http_code}' \
-        "$ARCHIVE_URL/jobs/$archive_job/runs/$archive_started_at?exit_code=$archive_status" 2>&1
-  } 3<&0 <"$archive_log") || archive_curl_status=$?
+  archive_reply=$(printf 'Authorization: Bearer %s\n' "$archive_key" |
+    send_log 3<&0 4<"$archive_log" 2>/dev/null) || archive_curl_status=$?
 
+  archive_silence=${archive_reply##*[!0-9]}
+  archive_reply=${archive_reply%?"$archive_silence"}
   archive_http_status=${archive_reply##*[!0-9]}
   case $archive_curl_status/$archive_http_status in
     */408 | */429 | */50[0234]) archive_outcome=unavailable ;;
@@ -121,9 +175,12 @@ upload() {
   archive_key=$(cat "$ARCHIVE_KEY_FILE") || return
 
   # curl's own --retry doesn't cover a broken connection before version 7.71.
+  archive_waited=0
   try_upload
   for archive_delay in 1 2 4 8 16 32; do
-    [ "$archive_outcome" = unavailable ] && sleep "$archive_delay" || break
+    [ "$archive_outcome" = unavailable ] || break
+    archive_waited=$((archive_waited + archive_silence + archive_delay))
+    [ "$archive_waited" -le "$archive_max_wait" ] && sleep "$archive_delay" || break
     try_upload
   done
 
