@@ -48,7 +48,7 @@ def wait_for_file(path):
 def setUpModule():
     global token
     # If this script was started with one of these ignored, the wrapper would inherit that.
-    for number in STOP_SIGNALS:
+    for number in [*STOP_SIGNALS, signal.SIGQUIT]:
         signal.signal(number, signal.default_int_handler)
 
     settings = {**os.environ, "ADMIN_NAME": "admin", "ADMIN_PASSWORD": PASSWORD}
@@ -354,6 +354,27 @@ class Stopping(unittest.TestCase):
         wait_for_file(run.temporary / "ready")
         os.killpg(run.process.pid, signal.SIGTERM)  # as `timeout` or a shutdown does
         self.assertEqual(run.finish().stored, [(143, b"stuck\n")])
+
+    def test_a_job_that_is_stopped_for_a_stack_dump_has_its_log_stored(self):
+        for number in [signal.SIGQUIT, signal.SIGUSR1, signal.SIGUSR2, signal.SIGALRM]:
+            with self.subTest(signal=number.name):
+                run = Run('echo hi; : >"$TMPDIR.ready"; exec sleep 30')
+                wait_for_file(Path(f"{run.temporary}.ready"))
+                os.killpg(run.process.pid, number)  # as `timeout -s` does
+                self.assertEqual(run.finish().stored, [(128 + number, b"hi\n")])
+                self.assertEqual(list(run.temporary.iterdir()), [])
+
+    def test_a_job_that_goes_on_after_a_stack_dump_has_all_of_its_log_stored(self):
+        run = Run("""
+            exec 2>/dev/null
+            trap 'echo dump; dumped=yes' QUIT
+            : >"$TMPDIR/ready"
+            until [ "$dumped" ]; do sleep 0.01; done
+            echo finished
+        """)
+        wait_for_file(run.temporary / "ready")
+        os.killpg(run.process.pid, signal.SIGQUIT)
+        self.assertEqual(run.finish().stored, [(0, b"dump\nfinished\n")])
 
     def test_a_signal_during_the_job_loses_nothing_that_it_writes(self):
         for number, send in itertools.product(STOP_SIGNALS, [os.killpg, os.kill]):
