@@ -25,7 +25,15 @@ from pathlib import Path
 WRAPPER = Path(__file__).resolve().parent.parent / "wrapper/archive-run"
 URL = os.environ["URL"]
 PASSWORD = "a long password"
-STOP_SIGNALS = [signal.SIGHUP, signal.SIGINT, signal.SIGTERM]
+
+# The wrapper has to outlast every signal but these.
+OTHER_SIGNALS = [
+    *"CHLD CONT STOP TSTP TTIN TTOU URG WINCH".split(),  # They end no process.
+    *"KILL BUS FPE ILL SEGV SYS TRAP".split(),  # They can't be caught, or report a crash.
+    *"IO PWR STKFLT RTMIN RTMAX".split(),  # Not every system has them.
+]
+STOP_SIGNALS = [number for number in signal.Signals if number.name[3:] not in OTHER_SIGNALS]
+
 job_numbers = itertools.count()
 token = ""
 
@@ -48,7 +56,7 @@ def wait_for_file(path):
 def setUpModule():
     global token
     # If this script was started with one of these ignored, the wrapper would inherit that.
-    for number in [*STOP_SIGNALS, signal.SIGQUIT]:
+    for number in [signal.SIGHUP, signal.SIGINT, signal.SIGQUIT, signal.SIGTERM]:
         signal.signal(number, signal.default_int_handler)
 
     settings = {**os.environ, "ADMIN_NAME": "admin", "ADMIN_PASSWORD": PASSWORD}
@@ -379,9 +387,9 @@ class Stopping(unittest.TestCase):
     def test_a_signal_during_the_job_loses_nothing_that_it_writes(self):
         for number, send in itertools.product(STOP_SIGNALS, [os.killpg, os.kill]):
             with self.subTest(signal=number.name, send=send.__name__):
-                run = Run("""
+                run = Run(f"""
                     exec 2>/dev/null
-                    trap 'echo cleaned up; exit 7' HUP INT TERM
+                    trap 'echo cleaned up; exit 7' {number.value}
                     echo working
                     : >"$TMPDIR/ready"
                     until [ -e "$TMPDIR/go" ]; do sleep 0.01; done
