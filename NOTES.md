@@ -118,8 +118,9 @@ None.
 - Of output over 256 MiB, the wrapper uploads the first 100 MiB, a newline, the line
   `archive-run: N bytes left out`, and the last 100 MiB. It prints one line to say so, and if the
   upload fails, it prints that shortened log.
-- HUP, INT or TERM doesn't end the wrapper, which waits for its job and uploads the log. To stop a
-  job, signal the job or its process group, as `timeout` does.
+- The wrapper outlasts HUP, INT, QUIT, ABRT, USR1, USR2, PIPE, ALRM, TERM, XCPU, XFSZ, VTALRM and
+  PROF. It waits for its job and uploads the log, and doesn't pass a signal on. To stop a job,
+  signal the job or its process group, as `timeout` does.
 - If a job leaves a process running that has its output open, the log is uploaded five seconds after
   the job ends.
 - The wrapper keeps the log under `TMPDIR`. If it can't make a folder there, or the job removes

@@ -42,6 +42,10 @@ no sign of movement for silence,** and it can't see what happens to bytes that t
 already taken in, as a proxy may. Without Linux's /proc, it can't see those in its own machine's
 buffers either, and it doesn't retry an upload that breaks after more than about a minute.
 
+A job that's stopped with a signal such as TERM or QUIT, as by `timeout`, still has its log stored.
+**The wrapper can't outlast KILL,** as from `timeout -k`, and doesn't outlast rare signals such as
+SEGV or PWR. The log is then neither stored nor printed, but is left in a folder under `TMPDIR`.
+
 ## Incidents and alerts
 An incident opens when a job's latest outcome is a missed slot, or a run whose exit code isn't 0.
 It stays open through further failures, and closes when a success becomes the latest outcome or the

@@ -15,6 +15,9 @@ archive_end_bytes=104857600
 archive_max_silence=80
 archive_max_wait=70
 
+# The standard signals that end a process, except for KILL and those that report a crash.
+archive_signals='HUP INT QUIT ABRT USR1 USR2 PIPE ALRM TERM XCPU XFSZ VTALRM PROF'
+
 if [ $# -lt 2 ]; then
   echo "usage: archive-run JOB COMMAND [ARGUMENT...]" >&2
   exit 2
@@ -49,18 +52,20 @@ exec 7<"$archive_log" 8<"$archive_log"
 trap 'rm -rf "$archive_folder"' EXIT
 
 # A signal to the process group ends the job or curl, and the wrapper stays to deal with the log.
-trap : HUP INT TERM
+trap : $archive_signals
 
 # The job writes to a pipe. If it had the file itself, `echo oops >/dev/stderr` would empty that.
 # If the disk fills up, the rest is still read, so that a broken pipe doesn't kill the job.
 (
-  trap '' HUP INT TERM
+  trap '' $archive_signals
   cat || { cat >/dev/null; exit 1; }
 ) >"$archive_log" 2>/dev/null <"$archive_folder/output" &
 archive_copier=$!
 
 archive_status=0
 ("$@") >"$archive_folder/output" 2>&1 7<&- 8<&- || archive_status=$?
+
+ulimit -c 0 || true  # QUIT mustn't leave a core file with the key in it.
 
 # A daemon that the job started may hold the pipe open for good, so wait for five seconds at most.
 if ends_within "$archive_copier" 50 0.1 && ! wait "$archive_copier"; then
@@ -69,9 +74,9 @@ fi
 
 # A daemon may still be adding to the log, and the archive only takes a repeat of the same bytes. So
 # the log ends here. A signal mustn't stop wc, or the log would be lost.
-trap '' HUP INT TERM
+trap '' $archive_signals
 archive_size=$(($(wc -c <&7)))
-trap : HUP INT TERM
+trap : $archive_signals
 
 archive_left_out=0
 if [ "$archive_size" -gt "$archive_max_bytes" ]; then
@@ -109,6 +114,11 @@ watch_curl() {
   archive_silence=0 archive_still=0
   ends_within "$archive_curl" 20 0.01 || archive_progress=$(upload_progress)
   until ends_within "$archive_curl" 2 0.5; do
+    if "$archive_is_stopped"; then
+      kill -s KILL "$archive_curl"
+      break
+    fi
+
     archive_earlier=$archive_progress
     archive_progress=$(upload_progress)
     archive_still=$((archive_still + 1))
@@ -129,6 +139,10 @@ send_log() {
   set -- --connect-timeout "$((archive_max_wait + 5))"
   [ -n "$(upload_progress)" ] || set -- "$@" --speed-limit 1 --speed-time "$archive_max_silence"
 
+  # curl ignores some signals, especially in the background, so it has to be stopped from here.
+  archive_is_stopped=false
+  trap archive_is_stopped=true $archive_signals
+
   # With its length given, a log that's cut off on the way can't pass for a whole one.
   copy_log <&4 |
     curl --silent --show-error --fail "$@" --header @/dev/fd/3 \
@@ -136,7 +150,6 @@ send_log() {
       --dump-header - --write-out '\n%{http_code}' \
       "$ARCHIVE_URL/jobs/$archive_job/runs/$archive_started_at?exit_code=$archive_status" 2>&1 &
   archive_curl=$!
-  trap 'kill -s KILL "$archive_curl"' INT QUIT  # A command in the background ignores these.
   watch_curl || archive_curl_status=$?
   printf '\n%s' "$archive_silence"
   return "$archive_curl_status"
