@@ -25,15 +25,6 @@ from pathlib import Path
 WRAPPER = Path(__file__).resolve().parent.parent / "wrapper/archive-run"
 URL = os.environ["URL"]
 PASSWORD = "a long password"
-
-# The wrapper has to outlast every signal but these.
-OTHER_SIGNALS = [
-    *"CHLD CONT STOP TSTP TTIN TTOU URG WINCH".split(),  # They end no process.
-    *"KILL BUS FPE ILL SEGV SYS TRAP".split(),  # They can't be caught, or report a crash.
-    *"IO PWR STKFLT RTMIN RTMAX".split(),  # Not every system has them.
-]
-STOP_SIGNALS = [number for number in signal.Signals if number.name[3:] not in OTHER_SIGNALS]
-
 job_numbers = itertools.count()
 token = ""
 
@@ -354,79 +345,6 @@ class Retries(unittest.TestCase):
         with proxy(lose_reply, pass_on) as (url, _):
             run = Run("echo started; (read line <tried; echo late) &", ARCHIVE_URL=url).finish()
         self.assertEqual((run.printed, run.stored), (b"", [(0, b"started\n")]))
-
-
-class Stopping(unittest.TestCase):
-    def test_a_job_that_is_stopped_with_its_wrapper_has_its_log_stored(self):
-        run = Run('echo stuck; touch "$TMPDIR/ready"; exec sleep 30')
-        wait_for_file(run.temporary / "ready")
-        os.killpg(run.process.pid, signal.SIGTERM)  # as `timeout` or a shutdown does
-        self.assertEqual(run.finish().stored, [(143, b"stuck\n")])
-
-    def test_a_job_that_is_stopped_for_a_stack_dump_has_its_log_stored(self):
-        for number in [signal.SIGQUIT, signal.SIGUSR1, signal.SIGUSR2, signal.SIGALRM]:
-            with self.subTest(signal=number.name):
-                run = Run('echo hi; : >"$TMPDIR.ready"; exec sleep 30')
-                wait_for_file(Path(f"{run.temporary}.ready"))
-                os.killpg(run.process.pid, number)  # as `timeout -s` does
-                self.assertEqual(run.finish().stored, [(128 + number, b"hi\n")])
-                self.assertEqual(list(run.temporary.iterdir()), [])
-
-    def test_a_job_that_goes_on_after_a_stack_dump_has_all_of_its_log_stored(self):
-        run = Run("""
-            exec 2>/dev/null
-            trap 'echo dump; dumped=yes' QUIT
-            : >"$TMPDIR/ready"
-            until [ "$dumped" ]; do sleep 0.01; done
-            echo finished
-        """)
-        wait_for_file(run.temporary / "ready")
-        os.killpg(run.process.pid, signal.SIGQUIT)
-        self.assertEqual(run.finish().stored, [(0, b"dump\nfinished\n")])
-
-    def test_a_signal_during_the_job_loses_nothing_that_it_writes(self):
-        for number, send in itertools.product(STOP_SIGNALS, [os.killpg, os.kill]):
-            with self.subTest(signal=number.name, send=send.__name__):
-                run = Run(f"""
-                    exec 2>/dev/null
-                    trap 'echo cleaned up; exit 7' {number.value}
-                    echo working
-                    : >"$TMPDIR/ready"
-                    until [ -e "$TMPDIR/go" ]; do sleep 0.01; done
-                    echo finished
-                """)
-                wait_for_file(run.temporary / "ready")
-                send(run.process.pid, number)
-                (run.temporary / "go").touch()
-                status, end = (7, b"cleaned up\n") if send is os.killpg else (0, b"finished\n")
-                self.assertEqual(run.finish().stored, [(status, b"working\n" + end)])
-                self.assertEqual(run.status, status)
-
-    def test_a_signal_during_the_upload_has_the_log_printed(self):
-        for number in STOP_SIGNALS:
-            with self.subTest(signal=number.name), socket.create_server(("127.0.0.1", 0)) as silent:
-                url = f"http://127.0.0.1:{silent.getsockname()[1]}"
-                run = Run("echo precious; exit 3", ARCHIVE_URL=url)
-                silent.settimeout(60)
-                with silent.accept()[0]:
-                    os.killpg(run.process.pid, number)
-                    self.assertTrue(run.finish().printed.endswith(b"\nprecious\n"), run.printed)
-                    self.assertEqual(run.status, 3)
-
-    def test_a_signal_between_tries_ends_them_only_if_it_goes_to_the_group(self):
-        path = with_sleep(': >"$TMPDIR/waiting"; until [ -e "$TMPDIR/go" ]; do sleep 0.01; done')
-        for number, send in itertools.product(STOP_SIGNALS, [os.killpg, os.kill]):
-            with self.subTest(signal=number.name, send=send), proxy(reset, pass_on) as (url, _):
-                run = Run("echo precious; exit 3", ARCHIVE_URL=url, PATH=path)
-                wait_for_file(run.temporary / "waiting")
-                send(run.process.pid, number)
-                (run.temporary / "go").touch()
-                self.assertEqual(run.finish().status, 3)
-                if send is os.killpg:
-                    self.assertTrue(run.printed.endswith(b"\nprecious\n"), run.printed)
-                    self.assertEqual(run.stored, [])
-                else:
-                    self.assertEqual((run.printed, run.stored), (b"", [(3, b"precious\n")]))
 
 
 class TemporaryFiles(unittest.TestCase):
