@@ -1,7 +1,8 @@
 import tasks
-import server/scenarios { TestClient, becomes_true, kill, move_clock, start }
+import server/scenarios { TestClient, becomes_true, checkpoint, kill, move_clock, start, wait }
 import ./scenes {
-  incidents_at, job_json, open_incident, send_exit, send_log, skip_to, times_in, with_job,
+  alerts_since, incidents_at, job_json, open_incident, send_exit, send_log, set_clock, skip_to,
+  times_in, with_alerts, with_job,
 }
 
 fn save(person: TestClient, paused: Bool = false, grace: Duration = 10m) -> Text {
@@ -219,5 +220,26 @@ test "the first miss is named, though a clock that was ahead had recorded a late
     _ = save(admin)
     skip_to("03-01T10:30:00")
     expect open_incident(admin) == "missed 09:00:00 null"
+  })
+}
+
+test "a run that's uploaded after a resume counts if it starts in the resume's own second"
+    with scenarios {
+  with_alerts((admin, db1) => {
+    _ = save(admin, paused: true)
+    since = checkpoint()
+    (start, is_before) = each(("14:16:25", false), ("14:16:24", false), ("14:16:25", true))
+    set_clock("03-01T14:16:25.400")
+    if is_before { expect send_exit(db1, "03-01T{start}", 1).status() == 201 }
+    expect save(admin) == "null"
+    if not is_before { expect send_exit(db1, "03-01T{start}", 1).status() == 201 }
+
+    wait(5s)
+    if start == "14:16:25" and not is_before {
+      expect incidents_at(admin) == ["failed 14:16:25 1 open"]
+      expect alerts_since(since) == ["backup opened"]
+    } else {
+      expect incidents_at(admin).is_empty() and alerts_since(since).is_empty()
+    }
   })
 }

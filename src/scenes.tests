@@ -116,10 +116,15 @@ pub fn incidents_at(person: TestClient, path: Str = "/incidents") -> List<Text> 
   })
 }
 
-// Sets the clock to a time such as "03-01T10:00:02" in 2027, and lets background work catch up.
-pub fn skip_to(target: Str) {
+// Sets the clock to a time such as "03-01T10:00:02" in 2027.
+pub fn set_clock(target: Str) {
   moment = time.parse("2027-{target}Z") else panic("a test's time is valid")
   move_clock(moment - Moment.from_ms(checkpoint().at))
+}
+
+// Sets the clock, and lets background work catch up.
+pub fn skip_to(target: Str) {
+  set_clock(target)
   wait(5s)
 }
 
