@@ -72,8 +72,10 @@ None.
   failures leave it as it is.
 - An incident closes when a success is uploaded that's the latest outcome, or when the job is
   paused. No other change to the job closes one.
-- A paused job opens no incident. Once it's resumed, only a slot or a start after that moment
-  counts, however late an earlier one goes missing or is uploaded.
+- A paused job opens no incident. Once it's resumed, only a slot after that moment, or a start in
+  that second or later, counts, however late an earlier one goes missing or is uploaded. A run that
+  was uploaded before the resume doesn't count, even if its start is later, unless that was over
+  five minutes ahead of the clock.
 - Setting the clock back closes no incident. The failures that count from then on are those after
   the job's latest outcome at the time that the clock then shows, even if the job was resumed at a
   time that now lies ahead.

@@ -174,7 +174,10 @@ The proofs take the word of Stet's libraries for the store and the calendar, and
 - An incident only opens for a missing slot or a failed run that no run has followed. That it's the
   first of several slots, or the latest failure in older data, is only tested.
 - Such a failure gets an incident as it's saved, unless its job is paused or has one open. A missed
-  slot may wait for an earlier one to be checked. After a resume, only later failures count.
+  slot may wait for an earlier one to be checked.
+- After a resume, the slots that count are the later ones. The runs that count are those that start
+  in the resume's second or later, and after each run that the job already had, leaving out any that
+  was over five minutes ahead.
 - Which failures count also changes if the clock is set back. Telling whether it has been, and which
   failures then get incidents, are only tested.
 - An incident only closes when its job is paused, or a success is uploaded that's the latest

@@ -32,7 +32,7 @@ pub fn watch_older_jobs() {
           if before.watches.row(other) is not none {
             state.watches.row(other) == before.watches.row(other)
           } else {
-            state.watch(other).counts_after == Watch {}.counts_after or tx.now < Moment.epoch()
+            state.watch(other).cutoff() == Watch {}.cutoff() or tx.now < Moment.epoch()
           }
         }
 
@@ -57,7 +57,7 @@ fn watch_older_job(edit state: State, edit tx: Tx, name: Str) {
   claim if (old state).watches.row(name) is not none {
     identical(state, old state)
   } else {
-    state.watch(name).counts_after == Watch {}.counts_after or tx.now < Moment.epoch()
+    state.watch(name).cutoff() == Watch {}.cutoff() or tx.now < Moment.epoch()
   }
 
   claim every other: Text {
@@ -114,7 +114,7 @@ pub fn review(edit state: State, edit tx: Tx, name: Str) {
   if job.definition.is_paused {
     close(edit state, edit tx, name, :pause)
   } else if watch.incident is none {
-    match outcomes.health(state, name, job, watch.counts_after, tx.now) {
+    match outcomes.health(state, name, job, watch.cutoff(), tx.now) {
       :broken(failure) => open(edit state, edit tx, name, failure)
       :fine_until(time) => next_review = time
     }
@@ -131,9 +131,13 @@ pub fn follow_clock(edit state: State, name: Str, now: Moment) {
   var watch = state.watch(name)
   if watch.reviewed_at <= now { return }
   job = state.jobs.get(name) else panic("a job that's watched is there")
-  if watch.counts_after > now { watch.counts_after = Watch {}.counts_after }
+  if watch.counts_after > now {
+    watch = Watch { ..watch, counts_after: Watch {}.counts_after, runs_count_after: none }
+  }
+
   if outcomes.latest(state, name, job, now) is some(latest) {
     watch.counts_after = max(watch.counts_after, latest.time())
+    watch.runs_count_after = watch.runs_count_after.map(time => max(time, latest.time()))
   }
 
   state.watches.put(name, Watch { ..watch, reviewed_at: now, next_review: now })
@@ -152,11 +156,19 @@ pub fn review_run(edit state: State, edit tx: Tx, name: Str, started_at: Moment)
 // Reviews a job that has just been saved.
 pub fn review_definition(edit state: State, edit tx: Tx, name: Str, was_paused: Bool) {
   follow_clock(edit state, name, tx.now)
-  if was_paused and not state.job(name).definition.is_paused {
-    state.watches.put(name, Watch { ..state.watch(name), counts_after: tx.now })
+  if was_paused and not state.job(name).definition.is_paused { resume(edit state, name, tx.now) }
+  review(edit state, edit tx, name)
+}
+
+// The wrapper rounds a start down to the second, so a new run counts from the beginning of this
+// one. A run that's already here doesn't count, even if its machine's clock is ahead.
+fn resume(edit state: State, name: Str, now: Moment) {
+  var runs_count_after = now.round_down(1s) - 1us
+  if outcomes.last_run(state, name, now) is some(run) {
+    runs_count_after = max(runs_count_after, run.time())
   }
 
-  review(edit state, edit tx, name)
+  state.watches.put(name, Watch { ..state.watch(name), counts_after: now, runs_count_after })
 }
 
 fn open(edit state: State, edit tx: Tx, name: Str, failure: Failure) {

@@ -16,8 +16,15 @@ pub fn Outcome.time(self) -> Moment {
   }
 }
 
+// Only a slot or a run that's later than this can open an incident.
+pub data Cutoff { slots: Moment, runs: Moment }
+
+pub fn Cutoff.counts(self, failure: Failure) -> Bool {
+  failure.since > if failure.exit_code is none { @slots } else { @runs }
+}
+
 // Whether the job has a run from `time` on, other than one that's over five minutes ahead.
-spec fn has_run_from(state: State, name: Str, time: Moment, now: Moment) -> Bool {
+pub spec fn has_run_from(state: State, name: Str, time: Moment, now: Moment) -> Bool {
   any start: Moment {
     time <= start <= now + 5m and state.runs.row((name, start)) is not none
   }
@@ -58,10 +65,10 @@ pub spec fn has_recovered(state: State, name: Str, start: Moment, now: Moment) -
   }
 }
 
-// Whether a failure after `after` stands. A missed slot may wait for earlier ones to be checked.
-pub spec fn is_broken(state: State, name: Str, after: Moment, now: Moment) -> Bool {
+// Whether a failure that counts stands. A missed slot may wait for earlier ones to be checked.
+pub spec fn is_broken(state: State, name: Str, cutoff: Cutoff, now: Moment) -> Bool {
   any failure: Failure {
-    failure.since > after
+    cutoff.counts(failure)
       and stands(state, name, failure, now)
       and (failure.exit_code is not none or every slot: Moment {
         if slot < failure.since and state.has_slot((name, slot)) {
@@ -75,12 +82,12 @@ pub spec fn lacks_incident(state: State, name: Str, now: Moment) -> Bool {
   state.jobs.row(name) is some(job)
     and not job.definition.is_paused
     and state.watch(name).incident is none
-    and is_broken(state, name, state.watch(name).counts_after, now)
+    and is_broken(state, name, state.watch(name).cutoff(), now)
 }
 
 // A run that would be refused now as in the future isn't an outcome yet. If it was accepted while
 // the clock was ahead, it would otherwise hide every real outcome until its start really came.
-fn last_run(state: State, name: Str, now: Moment) -> Outcome? {
+pub fn last_run(state: State, name: Str, now: Moment) -> Outcome? {
   claim match result {
     none => every start: Moment { start > now + 5m or state.runs.row((name, start)) is none }
     some(:success(start)) => last_exit_code(state, name, start, now) == some(0)
@@ -128,25 +135,26 @@ pub fn latest(state: State, name: Str, job: Job, now: Moment) -> Outcome? {
 // such a time if the clock has been set back, so that what's recorded already lies ahead of it.
 pub type Health = broken(Failure) | fine_until(Moment?)
 
-// Looks for the failure that breaks the job, of those after `after`. That's its last run if that
+// Looks for the failure that breaks the job, of those that count. That's its last run if that
 // failed, or else the first slot that it has missed since.
-pub fn health(state: State, name: Str, job: Job, after: Moment, now: Moment) -> Health {
+pub fn health(state: State, name: Str, job: Job, cutoff: Cutoff, now: Moment) -> Health {
   claim if state.jobs.row(name) == some(job) {
     match result {
-      :broken(failure) => failure.since > after and stands(state, name, failure, now)
+      :broken(failure) => cutoff.counts(failure) and stands(state, name, failure, now)
       :fine_until(until) => (until is none or until is some(end) and end > now)
         and every time: Moment {
           if time >= now and (until is none or until is some(end) and time < end) {
-            not is_broken(state, name, after, time)
+            not is_broken(state, name, cutoff, time)
           }
         }
     }
   }
 
   run = last_run(state, name, now)
-  if run is some(:failure(failure)) and failure.since > after { return :broken(failure) }
+  if run is some(:failure(failure)) and cutoff.counts(failure) { return :broken(failure) }
 
   next_run = next_run_counts_at(state, name, now)
+  after = cutoff.slots
   var passed = max(after, run?.time() else after)
   while job.schedule.next(passed) is some(slot) {
     invariant passed >= after and passed >= (run?.time() else after)

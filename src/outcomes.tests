@@ -26,6 +26,8 @@ data Model {
   runs: List<Event> = [],
   is_paused: Bool = false,
   counts_after: Int = 0,
+  // The runs that it had when it was resumed.
+  old_runs: List<Event> = [],
   open: Text? = none,
   closed: List<Text> = [],
 }
@@ -57,7 +59,7 @@ fn Model.open_if_broken(edit self, outcomes: [Event]) {
   if @is_paused or @open is not none { return }
   last_run = outcomes.find_last_where(event => event.kind is not :missed) else 0
   first = outcomes[last_run..].first_where(event => {
-    event.kind is not :success and event.minute > @counts_after
+    event.kind is not :success and event.minute > @counts_after and not @old_runs.has(event)
   }) else return
 
   exit_code = if first.kind is :failed { "1" } else { "null" }
@@ -73,7 +75,7 @@ test "the incidents are those of a plain model" (steps: [Step; 11]) with scenari
         :pass(span) => model.move_clock(span.minutes, i)
         :set_back(span) => if 0 < span.minutes < model.now {
           model.move_clock(-span.minutes, i)
-          if model.counts_after > model.now { model.counts_after = 0 }
+          if model.counts_after > model.now { (model.counts_after, model.old_runs) = (0, []) }
           model.counts_after = max(model.counts_after, model.outcomes(admin).last()?.minute else 0)
         }
         :succeed(ago) | :exit_with_1(ago) => {
@@ -87,7 +89,10 @@ test "the incidents are those of a plain model" (steps: [Step; 11]) with scenari
         }
         :save(span) => {
           grace = 1m * (1 + span.minutes)
-          if model.is_paused { (model.is_paused, model.counts_after) = (false, model.now) }
+          if model.is_paused {
+            (model.is_paused, model.counts_after) = (false, model.now)
+            model.old_runs = model.runs.filter(run => run.minute <= model.now + 5)
+          }
         }
         :pause => {
           model.is_paused = true

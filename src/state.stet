@@ -5,7 +5,7 @@ import server/attachments
 import server/saved_state { Tx }
 import server/store
 import ./job { Job }
-import ./outcomes { Failure }
+import ./outcomes { Cutoff, Failure }
 import ./people
 import ./retention { FiledLog }
 
@@ -53,9 +53,15 @@ pub data Watch {
   incident: Text? = none,
   // Only a later failure opens one. At first, this is before any run can start.
   counts_after: Moment = Moment.epoch() - 1ms,
+  // Once the job has been resumed, a run goes by this instead.
+  runs_count_after: Moment? = none,
   reviewed_at: Moment = Moment.epoch(),
   // When it has to be reviewed again, even if nothing has changed.
   next_review: Moment? = none,
+}
+
+pub fn Watch.cutoff(self) -> Cutoff {
+  Cutoff { slots: @counts_after, runs: @runs_count_after else @counts_after }
 }
 
 pub data JobIndexes { checks: store.Due }
@@ -440,7 +446,7 @@ pub State is saved_state.Stored {
         if before.incidents.row(key) is none and incidents.row(key) is some(incident) {
           outcomes.stands(after, key.0, incident.failure, tx.now)
             and (before.watches.row(key.0) is none
-              or incident.failure.since > after.watch(key.0).counts_after)
+              or after.watch(key.0).cutoff().counts(incident.failure))
         }
       }
 
@@ -464,12 +470,18 @@ pub State is saved_state.Stored {
       }
 
       // Which failures count only changes when a job is resumed, or the clock has been set back.
+      // After a resume, they're the later slots, and the runs that start in its second or later,
+      // and after every run that the job already had.
       proved require every name: Text {
-        (old_watch, watch) = (before.watch(name), after.watch(name))
+        (old_watch, cutoff) = (before.watch(name), after.watch(name).cutoff())
         if before.is_paused(name) and not after.is_paused(name) {
-          watch.counts_after == tx.now
+          cutoff.slots == tx.now and every start: Moment {
+            (start > cutoff.runs)
+              == (start >= tx.now.round_down(1s)
+                and not outcomes.has_run_from(before, name, start, tx.now))
+          }
         } else {
-          watch.counts_after == old_watch.counts_after or old_watch.reviewed_at > tx.now
+          cutoff == old_watch.cutoff() or old_watch.reviewed_at > tx.now
         }
       }
 
