@@ -32,7 +32,7 @@ mail. Of a log over 256 MiB, it keeps the first and last 100 MiB. A job with no 
 100,000 kept logs) still has its runs refused, so their slots go missing. To try it by hand:
 
     wrapper/archive-run backup echo "all done"
-    started_at=$(api /jobs/backup/logs | sed 's/.*"started_at":"\([^"]*\)".*/\1/')
+    started_at=$(api '/jobs/backup/logs?limit=1' | sed 's/.*"started_at":"\([^"]*\)".*/\1/')
     api /jobs/backup/runs/$started_at/log
     api /missing
 
@@ -113,6 +113,9 @@ and replaces whatever the job had after that time.
 - If you save a job while the clock is behind, its slots and grace period from that time on are the
   new ones. So a pause or a new expression can drop slots that were really missed, and a longer
   grace period can hold them back.
+
+**A run that was uploaded while the clock was ahead still fills its slot.** If the job misses that
+slot when it really comes, there's no incident, and a real run in the very same second gets 409.
 
 Slots that a wrong clock passed stay in the store, and the lists skip those that the job no longer
 has. That adds about a second for each half a million.
