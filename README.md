@@ -37,10 +37,10 @@ mail. Of a log over 256 MiB, it keeps the first and last 100 MiB. A job with no 
     api /missing
 
 If nothing answers, the wrapper prints the log within three minutes of the job's end. It doesn't cut
-off an upload that's moving, though the service allows an hour for one. **It takes 80 seconds with
-no sign of movement for silence,** and it can't see what happens to bytes that the other end has
-already taken in, as a proxy may. Without Linux's /proc, it can't see those in its own machine's
-buffers either, and it doesn't retry an upload that breaks after more than about a minute.
+off an upload that's moving, though the service allows an hour for one. **It gives up after 80
+seconds with no sign of movement,** and it can't see a proxy pass on bytes that it has already taken
+in. Without Linux's /proc, it can't see bytes leave its own machine's buffers either, and it doesn't
+retry an upload that breaks after more than about a minute.
 
 A job that's stopped with a signal such as TERM or QUIT, as by `timeout`, still has its log stored.
 **The wrapper can't outlast KILL,** as from `timeout -k`, and doesn't outlast rare signals such as

@@ -22,7 +22,7 @@ SPEED = 1 if IS_REAL_TIME else 10
 
 
 def with_test_clock():
-    """Returns a PATH on which sleep and curl go at SPEED, and each sleep is noted for Run.waited."""
+    """Returns a PATH on which sleep and curl go at SPEED, and sleeps are noted for Run.waited."""
     scale = "" if IS_REAL_TIME else "e-1"
     sleep = f'echo "$1" >>"$TMPDIR.waits"; exec {shutil.which("sleep")} "$1{scale}"'
     curl = f"""
