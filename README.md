@@ -101,7 +101,8 @@ ends, `/healthz` gives 503, and the routes that show jobs, missing slots or inci
 itself, starting within a minute. It gives the same 503s while it catches up after a long outage.
 
 **Alerts may wait until there's room, and none says that the disk is full,** so have something else
-watch `/healthz`.
+watch `/healthz`. The service frees a reserve of its own when the disk fills. If another program
+takes that too, a deletion may get 507, and a restart may exit and say that it needs room.
 
 ## If the server's clock is wrong
 Once the clock is corrected, so are the missing lists and `overdue`. The limit is that the service

@@ -1,7 +1,7 @@
 // What the service says while it can't record what has happened.
 import server/scenarios {
   Reply, TestClient, anonymous, becomes_true, checkpoint, kill, main_host, move_clock,
-  set_disk_fault, wait,
+  program_is_running, set_disk_fault, wait,
 }
 import ./scenes {
   alerts_since, downloaded, incidents_at, job_json, log_path, send_log, skip_to, times_in,
@@ -101,6 +101,33 @@ test "with room, a jump of the clock only delays a reply" with scenarios {
   })
 }
 
+// Once the store has let go of its reserve, and something else has taken that too, it may refuse to
+// open. This expects that it has, and starts it again with room.
+fn start_after_refusal(since: scenarios.Checkpoint) {
+  expect since.exit_codes() == [1] and since.was_logged("the disk has no room")
+  make_room()
+  scenarios.start([])
+}
+
+test "a start that's refused for want of room says so, and loses nothing" with scenarios {
+  with_job("@hourly", (admin, db1) => {
+    skip_to("03-01T20:30:00")
+    expect send_log(db1, "03-01T20:30:00").status() == 201
+    skip_to("03-01T09:30:00")
+    for time in ["03-01T10:12:00", "03-01T11:12:00"] {
+      fill_disk()
+      skip_to(time)
+    }
+
+    kill()
+    since = checkpoint()
+    scenarios.start([])
+    start_after_refusal(since)
+    expect incidents_at(admin) == ["missed 10:00:00 null open", "missed 10:00:00 null run"]
+    expect downloaded(admin, "03-01T20:30:00") == "done"
+  })
+}
+
 // A disk that's `full` still takes an admin's small changes, and one that's `refusing` takes none.
 type Disk = roomy | full | refusing
 
@@ -165,6 +192,7 @@ test "whenever the disk is full, what's shown is right or says that it's behind"
     var model = Model {}
     for i, visit in visits[..] + [Visit { disk: :roomy, past: 12, action: :look }] {
       hour = 10 + i
+      var disk = visit.disk
       if visit.disk is :full { fill_disk() } else { make_room() }
       set_disk_fault(if visit.disk is :refusing { :full } else { :ok }, optional: true)
       if visit.disk is :roomy { wait(2m) }
@@ -179,15 +207,25 @@ test "whenever the disk is full, what's shown is right or says that it's behind"
         }
         :restart => if visit.disk is not :refusing {
           kill()
+          since = checkpoint()
           scenarios.start([])
+          if not program_is_running() {
+            expect disk is :full and i > 0 and visits[i - 1].disk is not :roomy
+            start_after_refusal(since)
+            disk = :roomy
+          }
         }
         :usual_grace | :long_grace => {
           grace = if visit.action is :long_grace { 190m } else { 10m }
           reply = admin.put("/jobs/backup", job_json("@hourly", grace: grace))
           if reply.status() == 200 {
-            expect visit.past == 10 or model.agrees("/jobs/backup", reply)
+            // A miss that a shorter grace period makes is only in the reply if it's recorded
+            // already.
+            earlier = copy model
             model.grace = grace
             model.pass(hour, visit.past)
+            shown = if was_clock_ahead { model } else { earlier }
+            expect visit.past == 10 or shown.agrees("/jobs/backup", reply)
           } else {
             expect visit.disk is not :roomy and (reply.status() == 507 or says_behind(reply))
           }
@@ -195,7 +233,7 @@ test "whenever the disk is full, what's shown is right or says that it's behind"
       }
 
       wait(2s)
-      if visit.past != 10 { model.check(admin, visit.disk) }
+      if visit.past != 10 { model.check(admin, disk) }
     }
   })
 }
