@@ -18,6 +18,12 @@ OTHER_SIGNALS = [
 STOP_SIGNALS = [number for number in signal.Signals if number.name[3:] not in OTHER_SIGNALS]
 
 
+def take_turns():
+    """Puts this process and its children on one processor, where none cuts in when it's woken."""
+    os.sched_setaffinity(0, {min(os.sched_getaffinity(0))})
+    os.sched_setscheduler(0, os.SCHED_BATCH, os.sched_param(0))
+
+
 class Stopping(unittest.TestCase):
     def test_a_job_that_is_stopped_with_its_wrapper_has_its_log_stored(self):
         run = Run('echo stuck; touch "$TMPDIR/ready"; exec sleep 30')
@@ -45,6 +51,11 @@ class Stopping(unittest.TestCase):
         wait_for_file(run.temporary / "ready")
         os.killpg(run.process.pid, signal.SIGQUIT)
         self.assertEqual(run.finish().stored, [(0, b"dump\nfinished\n")])
+
+    def test_a_job_that_is_stopped_at_once_on_a_busy_machine_has_its_log_stored(self):
+        for _ in range(5):
+            run = Run("echo working; kill -s TERM 0", prepare=take_turns)
+            self.assertEqual(run.finish().stored, [(143, b"working\n")])
 
     def test_a_signal_during_the_job_loses_nothing_that_it_writes(self):
         for number, send in itertools.product(STOP_SIGNALS, [os.killpg, os.kill]):
