@@ -1,13 +1,16 @@
 #!/usr/bin/env python3
 """Tries wrapper/archive-run with signals, using wrapper.py's helpers."""
+import contextlib
 import itertools
 import os
 import signal
 import socket
+import subprocess
+import time
 import unittest
 from pathlib import Path
 
-from wrapper import Run, pass_on, proxy, reset, setUpModule, wait_for_file, with_sleep
+from wrapper import WRAPPER, Run, pass_on, proxy, reset, setUpModule, wait_for_file, with_sleep
 
 # The wrapper has to outlast every signal but these.
 OTHER_SIGNALS = [
@@ -22,6 +25,33 @@ def take_turns():
     """Puts this process and its children on one processor, where none cuts in when it's woken."""
     os.sched_setaffinity(0, {min(os.sched_getaffinity(0))})
     os.sched_setscheduler(0, os.SCHED_BATCH, os.sched_param(0))
+
+
+def stopped_at_each_line():
+    """Yields each line's number, and a copy of the wrapper whose group gets one TERM just there.
+
+    The process that gets there pauses first, so that the others can get ahead of it.
+    """
+    stop = 'if mkdir "$TMPDIR.stopped" 2>/dev/null; then sleep 0.05; kill -s TERM 0; fi\n'
+    lines = WRAPPER.read_text().splitlines(keepends=True)
+    for i, line in enumerate(lines):
+        if line.strip()[:1] in ["", "#"] or lines[i - 1].endswith(("|\n", "&&\n")):
+            continue
+        copy = Path(f"stopped-at-{i + 1}").resolve()
+        copy.write_text("".join([*lines[:i], stop, *lines[i:]]))
+        copy.chmod(0o755)
+        if subprocess.run(["sh", "-n", copy], stderr=subprocess.DEVNULL).returncode == 0:
+            yield i + 1, copy
+
+
+def is_running(group):
+    """Says whether a process of this group is left, other than one that's waiting to be reaped."""
+    for stat in Path("/proc").glob("[0-9]*/stat"):
+        with contextlib.suppress(FileNotFoundError, ProcessLookupError):
+            state, _, its_group = stat.read_bytes().rpartition(b")")[2].split()[:3]
+            if int(its_group) == group and state != b"Z":
+                return True
+    return False
 
 
 class Stopping(unittest.TestCase):
@@ -56,6 +86,24 @@ class Stopping(unittest.TestCase):
         for _ in range(5):
             run = Run("echo working; kill -s TERM 0", prepare=take_turns)
             self.assertEqual(run.finish().stored, [(143, b"working\n")])
+
+    def test_a_signal_at_any_line_loses_no_output_and_leaves_no_process(self):
+        script = 'trap "" TERM; : >"$TMPDIR.began"; echo precious; exit 3'
+        for line, wrapper in stopped_at_each_line():
+            with self.subTest(line=line):
+                run = Run(script, wrapper=wrapper).finish()
+                deadline = time.monotonic() + 60
+                while is_running(run.process.pid):
+                    if time.monotonic() > deadline:
+                        os.killpg(run.process.pid, signal.SIGKILL)
+                        self.fail("a process was left behind")
+                    time.sleep(0.01)
+
+                if Path(f"{run.temporary}.began").exists():
+                    self.assertEqual((run.status, list(run.temporary.iterdir())), (3, []))
+                    if run.stored != [(3, b"precious\n")]:
+                        self.assertEqual(run.stored, [])
+                        self.assertTrue(run.printed.endswith(b"\nprecious\n"), run.printed)
 
     def test_a_signal_during_the_job_loses_nothing_that_it_writes(self):
         for number, send in itertools.product(STOP_SIGNALS, [os.killpg, os.kill]):
