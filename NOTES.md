@@ -122,7 +122,8 @@ None.
   upload fails, it prints that shortened log.
 - The wrapper outlasts HUP, INT, QUIT, ABRT, USR1, USR2, PIPE, ALRM, TERM, XCPU, XFSZ, VTALRM and
   PROF. It waits for its job and uploads the log, and doesn't pass a signal on. To stop a job,
-  signal the job or its process group, as `timeout` does.
+  signal the job or its process group, as `timeout` does. A signal in the instant before the job
+  starts doesn't reach it, and the job may then run as usual.
 - If a job leaves a process running that has its output open, the log is uploaded five seconds after
   the job ends.
 - The wrapper keeps the log under `TMPDIR`. If it can't make a folder there, or the job removes

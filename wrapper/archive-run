@@ -51,19 +51,19 @@ fi
 exec 7<"$archive_log" 8<"$archive_log"
 trap 'rm -rf "$archive_folder"' EXIT
 
-# A signal to the process group ends the job or curl, and the wrapper stays to deal with the log.
-trap : $archive_signals
-
 # The job writes to a pipe. If it had the file itself, `echo oops >/dev/stderr` would empty that.
 # If the disk fills up, the rest is still read, so that a broken pipe doesn't kill the job.
-(
-  trap '' $archive_signals
-  cat || { cat >/dev/null; exit 1; }
-) >"$archive_log" 2>/dev/null <"$archive_folder/output" &
+# The copier ignores signals from its birth, and neither end of the pipe is left without the other.
+trap '' $archive_signals
+(cat || { cat >/dev/null; exit 1; }) >"$archive_log" 2>/dev/null <"$archive_folder/output" &
 archive_copier=$!
 
 archive_status=0
-("$@") >"$archive_folder/output" 2>&1 7<&- 8<&- || archive_status=$?
+{
+  # A signal to the process group ends the job or curl, and the wrapper stays to deal with the log.
+  trap : $archive_signals
+  ("$@") 2>&1 7<&- 8<&- || archive_status=$?
+} >"$archive_folder/output"
 
 ulimit -c 0 || true  # QUIT mustn't leave a core file with the key in it.
 
