@@ -64,6 +64,24 @@ def without_proc():
     return copy
 
 
+def with_busy_sockets(edit):
+    """Returns a folder for the PATH, whose cat has sed edit every tenth listing of the sockets.
+
+    Linux may list a socket twice or not at all, if others come and go while it's listing them.
+    """
+    cat = f"""
+        case $* in */proc/net/tcp*)
+          echo >>"$TMPDIR.listings"
+          if [ $(($(wc -l <"$TMPDIR.listings") % 10)) = 0 ]; then
+            {shutil.which("cat")} "$@" | sed '/^ *[0-9]*: /{edit}'
+            exit
+          fi
+        esac
+        exec {shutil.which("cat")} "$@"
+    """
+    return with_command("cat", cat).split(":")[0]
+
+
 def reply_late(client):
     reply = forward(client)
     time.sleep(45 / SPEED)
@@ -132,6 +150,12 @@ class Waits(unittest.TestCase):
 
         yield "a slow upload that breaks", 24_000_000, following(break_late, pass_on), True
 
+        for name, edit in {"listed twice": "p", "not listed": "d"}.items():
+            busy = WRAPPER, with_busy_sockets(edit)
+            yield f"{name}, frozen, 6", 6, frozen(), False, *busy
+            yield f"{name}, frozen, 1000000", 1_000_000, frozen(), False, *busy
+            yield f"{name}, a slow upload", 1_000_000, following(read_steadily), True, *busy
+
         wrapper = without_proc()
         yield "no /proc, switched off", 6, switched_off(), False, wrapper
         yield "no /proc, frozen", 6, frozen(), False, wrapper
@@ -148,12 +172,13 @@ class Waits(unittest.TestCase):
             with self.subTest(name):
                 check.result()
 
-    def check(self, size, service, is_stored, wrapper=WRAPPER):
+    def check(self, size, service, is_stored, wrapper=WRAPPER, commands=None):
         log = self.output[:size]
+        path = f"{commands}:{self.path}" if commands else self.path
         with service as url:
             began = time.monotonic()
             script = f"head -c {size} output; exit 3"
-            run = Run(script, wrapper=wrapper, ARCHIVE_URL=url, PATH=self.path)
+            run = Run(script, wrapper=wrapper, ARCHIVE_URL=url, PATH=path)
             run.finish(timeout=360 if IS_REAL_TIME else 120)
             # At ten times the speed, the time that it takes to start each command would count too.
             seconds = time.monotonic() - began if IS_REAL_TIME else run.waited
