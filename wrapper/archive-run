@@ -100,12 +100,13 @@ copy_log() {
 
 # Prints how much of the log has been read, and how much is waiting to be sent on curl's sockets.
 # curl's own limit on silence can't see the second, which may be megabytes, and take minutes to go.
-# This needs Linux's /proc, and prints nothing without it.
+# This needs Linux's /proc, and prints nothing without it. On a busy machine, that may list a socket
+# twice, or leave it out.
 upload_progress() {
   ls -l "/proc/$archive_curl/fd" | cat - /proc/self/fdinfo/4 /proc/net/tcp /proc/net/tcp6 | awk '
     /socket:/ { sockets[$NF] }
     $1 == "pos:" { print $2 }
-    ("socket:[" $10 "]") in sockets { print $5 }'
+    (("socket:[" $10 "]") in sockets) && !seen[$10]++ { print $5 }'
 }
 
 # Waits for curl, and sets archive_silence to the most seconds on end in which nothing moved.
@@ -122,7 +123,10 @@ watch_curl() {
     archive_earlier=$archive_progress
     archive_progress=$(upload_progress)
     archive_still=$((archive_still + 1))
-    [ "$archive_progress" = "$archive_earlier" ] || archive_still=0
+    case $archive_earlier in
+      "$archive_progress"*) archive_progress=$archive_earlier ;;  # A missing socket isn't movement.
+      *) archive_still=0 ;;
+    esac
     [ "$archive_still" -le "$archive_silence" ] || archive_silence=$archive_still
     if [ -n "$archive_progress" ] && [ "$archive_silence" -ge "$archive_max_silence" ]; then
       kill -s KILL "$archive_curl"
