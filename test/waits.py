@@ -22,9 +22,14 @@ SPEED = 1 if IS_REAL_TIME else 10
 
 
 def with_test_clock():
-    """Returns a PATH on which sleep and curl go at SPEED, and sleeps are noted for Run.waited."""
+    """Returns a PATH on which sleep and curl go at SPEED, and sleeps are noted for Run.waited.
+
+    The archive itself can't go any faster, so the fast sleep stands still while it stores the log.
+    """
     scale = "" if IS_REAL_TIME else "e-1"
     sleep = f'echo "$1" >>"$TMPDIR.waits"; exec {shutil.which("sleep")} "$1{scale}"'
+    if not IS_REAL_TIME:
+        sleep = f'while [ -e "$TMPDIR.storing" ]; do {shutil.which("sleep")} 0.05; done; {sleep}'
     curl = f"""
         for word; do
           case $last in --*-time | --*-timeout) word=$((word / {SPEED})) ;; esac

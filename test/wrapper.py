@@ -144,9 +144,14 @@ def forward(client, read=io.BufferedReader.read):
         client.sendall(b"HTTP/1.1 100 Continue\r\n\r\n")
         body = read(stream, int(re.search(rb"Content-Length: (\d+)", head)[1]))
     head = head.replace(b"Expect: 100-continue\r\n", b"") + b"Connection: close\r\n\r\n"
-    with socket.create_connection(("127.0.0.1", int(os.environ["PORT"]))) as archive:
-        archive.sendall(head + body)
-        return b"".join(iter(lambda: archive.recv(65536), b""))
+    storing = Path(re.search(rb"/jobs/(\w+)", head)[1].decode() + ".storing")  # waits.py reads it.
+    storing.touch()
+    try:
+        with socket.create_connection(("127.0.0.1", int(os.environ["PORT"]))) as archive:
+            archive.sendall(head + body)
+            return b"".join(iter(lambda: archive.recv(65536), b""))
+    finally:
+        storing.unlink()
 
 
 def pass_on(client):
