@@ -8,29 +8,25 @@ None.
    expression, and no slot is skipped.
 2. A run fills at most one slot, and a slot that was filled stays filled.
 3. A slot is reported missing only if it's in its job's schedule and its grace period has passed
-   with no run, and every such slot is reported.
-4. Pruning keeps exactly the newest log of each retained day, week and month, up to the job's
-   counts, going by the logs that are left. It leaves alone a log whose start is over five minutes
-   ahead of the clock, and prunes the others as if that weren't there.
-5. Pruning never removes a job's newest log, and one from the future can't take its place. Even an
-   admin can't delete the log with a job's latest start.
-6. A run that was accepted stays in the history, even after its log is pruned or deleted.
-7. Only a job's own machine can upload its runs, and only the team's people can read them.
-8. However often an upload is tried, it makes at most one run.
-9. Output of up to 256 MiB is stored byte for byte or printed, and a longer log says how much was
-   left out.
-10. A job never has two open incidents, and no failure that should open one goes without, even
-    across a crash.
-11. A closed incident never reopens, and none is ever removed.
-12. With `ALERT_URL` set, each opening and closing makes exactly one alert, which no crash loses or
-    reorders.
-13. No alert holds any of a log, and no reply or line of the service's log holds the path of
+   with no run, and every such slot is reported. The service never says that all is well because it
+   couldn't record that it isn't.
+4. Pruning keeps exactly a job's newest log, and the newest of each retained day, week and month, up
+   to the job's counts, going by the logs that are left. It leaves alone a log whose start is over
+   five minutes ahead of the clock, and prunes the others as if that weren't there.
+5. However often an upload is tried, it makes at most one run. That run stays in the history, even
+   after its log is pruned or deleted.
+6. Only a job's own machine can upload its runs, and only the team's people can read them.
+7. A job's output is stored byte for byte or printed, without a long wait on a silent service. Over
+   256 MiB, the log says how much was left out.
+8. A job never has two open incidents, and no failure that should open one goes without, even across
+   a crash. A closed incident never reopens, and none is ever removed.
+9. With `ALERT_URL` set, each opening and closing makes exactly one alert, which no crash loses or
+   reorders.
+10. No alert holds any of a log, and no reply or line of the service's log holds the path of
     `ALERT_URL`.
-14. Only an admin can delete a log, and a deleted log can never be downloaded again, even after a
-    crash.
-15. Deleting a log changes no other log, no slot and no incident, and makes no alert.
-16. The service never says that all is well because it couldn't record that it isn't.
-17. A job's output is stored or printed without a long wait on a silent service.
+11. Only an admin can delete a log, and never the one with its job's latest start. That log can
+    never be downloaded again, even after a crash, and no other log, slot, incident or alert is
+    affected.
 
 ## Other rules
 - An expression has five fields with lists, ranges, steps and three-letter names, or is a shorthand
@@ -85,8 +81,9 @@ None.
 - An alert is delivered by any 2xx within 30 seconds, and a redirect isn't followed. Otherwise it's
   tried again with the same body, after waits that double from a second to five minutes, whatever
   Retry-After says. Three days after its first failed try, it's given up, and that's logged.
-- A job's next alert isn't tried until the one before is delivered or given up. Other jobs' alerts
-  and uploads don't wait for it.
+- A job's next alert isn't tried until the one before is delivered or given up. Uploads don't wait
+  for it. Other jobs' alerts can, if many tries hang at once: with a receiver that hung on 600 jobs'
+  alerts, another job's took 25 seconds.
 - Without `ALERT_URL`, no alert is made. An incident that opened then still gets a `closed` alert if
   it closes once the setting is there. Alerts that are already waiting are kept, and are sent when
   the setting is back.
