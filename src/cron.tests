@@ -1,10 +1,5 @@
 import zone
-
-pub fn at(text: Str) -> Moment { time.parse(text) else panic("a test's time is valid") }
-
-pub fn valid(text: Str) -> Cron {
-  parse(text) catch _ { panic("a test's expression is valid") }
-}
+import ./samples { at, valid }
 
 fn next(text: Str, after: Str) -> Moment? { valid(text).next(at(after)) }
 

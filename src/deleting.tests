@@ -9,8 +9,8 @@ import server/scenarios {
 }
 import ./main
 import ./scenes {
-  add_key, add_person, alert_setting, alerts_since, downloaded, job_json, log_in, log_path,
-  open_incident, run_path, send_exit, skip_to, times_in, with_job, with_key,
+  add_key, add_person, admin_settings, alert_setting, alerts_since, downloaded, fill_disk, job_json,
+  kept_logs, log_in, log_path, open_incident, run_path, send_exit, skip_to, with_job, with_key,
 }
 import ./state { database }
 
@@ -33,10 +33,6 @@ fn with_three_runs(scene: fn(TestClient, TestClient)) {
 }
 
 fn delete(person: TestClient, start: Str) -> Int { person.delete(log_path(start)).status() }
-
-fn kept_logs(person: TestClient) -> List<Text> {
-  times_in(person.get("/jobs/backup/logs"), "runs", "started_at")
-}
 
 test "a deleted log and its file are gone, but its run and the other logs stay" with scenarios {
   with_three_runs((admin, _) => {
@@ -166,7 +162,7 @@ test "two deletions, a download and a repeated upload can all come at once" with
 
 test "a log can be deleted while the disk is too full for an upload" with scenarios {
   with_three_runs((admin, db1) => {
-    main_host().edit_disk(disk => { disk.free_bytes = 0 })
+    fill_disk()
     expect send_exit(db1, "03-01T12:05:00", 0).status() == 507
     expect delete(admin, eleven) == 204 and downloaded(admin, eleven) == "410 deleted"
   })
@@ -186,8 +182,7 @@ fn log_room() {
 }
 
 test "a deleted log no longer counts against its job's room" with scenarios {
-  settings: List<Str> = ["ADMIN_NAME=admin", "ADMIN_PASSWORD=admin password"]
-  scenarios.run(main_that_logs_room, settings: settings, () => {
+  scenarios.run(main_that_logs_room, settings: admin_settings(), () => {
     admin = log_in("admin")
     _ = admin.put("/jobs/backup", job_json("@yearly"))
     db1 = with_key("db1", add_key(admin, "db1"))

@@ -10,8 +10,8 @@ import server/scenarios {
   becomes_true, checkpoint, DiskFault, count_files_containing, power_loss, set_disk_fault, wait,
 }
 import ./scenes {
-  alerts_since, downloaded, incidents_at, log_path, run_path, send_exit, send_log, skip_to,
-  times_in, with_alerts, with_job,
+  alerts_since, downloaded, incidents_at, kept_logs, log_path, missing_at, run_path, send_exit,
+  send_log, skip_to, with_alerts, with_job,
 }
 
 const crashes: List<FaultKind> = [:crash, :power_loss, :torn_power_loss]
@@ -87,9 +87,8 @@ fn pass_midnight(
     simulate(only, except, () => with_disk(disk, () => wait(8s)))
 
     expect becomes_true(2m, () => {
-      times_in(admin.get("/jobs/backup/logs"), "runs", "started_at")
-          == ["03-01T22:50", "02-28T08:00"]
-        and times_in(admin.get("/missing"), "missing", "slot") == ["03-01T23:50"]
+      kept_logs(admin) == ["03-01T22:50", "02-28T08:00"]
+        and missing_at(admin, "/missing") == ["03-01T23:50"]
     })
 
     expect admin.get("{run_path("03-01T22:50:00")}/log").body == "log of 03-01T22:50:00"

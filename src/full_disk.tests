@@ -4,16 +4,8 @@ import server/scenarios {
   program_is_running, set_disk_fault, wait,
 }
 import ./scenes {
-  alerts_since, downloaded, incidents_at, job_json, log_path, send_log, skip_to, times_in,
-  with_alerts, with_job,
-}
-
-fn fill_disk() {
-  main_host().edit_disk(disk => { disk.free_bytes = 0 })
-}
-
-fn make_room() {
-  main_host().edit_disk(disk => { disk.free_bytes = 1 << 40 })
+  alerts_since, downloaded, fill_disk, incidents_at, job_json, log_path, make_room, missing_at,
+  send_log, skip_to, times_in, with_alerts, with_job,
 }
 
 fn health() -> Int { anonymous().get("/healthz").status() }
@@ -42,7 +34,7 @@ test "on a full disk, missed slots make the service unhealthy until it has caugh
     wait(each(0m, 20m))  // By then, its tries are as far apart as they get.
     make_room()
     expect becomes_true(2m, () => health() == 200 and not alerts_since(since).is_empty())
-    expect times_in(admin.get("/missing"), "missing", "slot")
+    expect missing_at(admin, "/missing")
       == ["03-01T14:00", "03-01T13:00", "03-01T12:00", "03-01T11:00", "03-01T10:00"]
     expect incidents_at(admin) == ["missed 10:00:00 null open"]
     expect alerts_since(since) == ["backup opened"]
@@ -56,7 +48,7 @@ test "a longer grace period doesn't hide a miss that couldn't be recorded" with 
     expect admin.put("/jobs/backup", job_json("@hourly", grace: 3h)).status() == 200
     make_room()
     wait(2m)
-    expect times_in(admin.get("/missing"), "missing", "slot") == ["03-01T10:00"]
+    expect missing_at(admin, "/missing") == ["03-01T10:00"]
     expect incidents_at(admin) == ["missed 10:00:00 null open"]
   })
 }
@@ -95,7 +87,7 @@ test "the service is behind while it can't record that the clock was set back" w
 test "with room, a jump of the clock only delays a reply" with scenarios {
   with_job("@hourly", (admin, _) => {
     move_clock(90m)
-    expect times_in(admin.get("/missing"), "missing", "slot") == ["03-01T10:00"]
+    expect missing_at(admin, "/missing") == ["03-01T10:00"]
     move_clock(-1h)
     expect admin.get("/jobs/backup").json_at("overdue") == "false"
   })

@@ -1,8 +1,8 @@
 import tasks
 import server/scenarios { TestClient, becomes_true, checkpoint, kill, move_clock, start, wait }
 import ./scenes {
-  alerts_since, incidents_at, job_json, open_incident, send_exit, send_log, set_clock, skip_to,
-  times_in, with_alerts, with_job,
+  alerts_since, incidents_at, job_json, missing_at, open_incident, send_exit, send_log, set_clock,
+  skip_to, with_alerts, with_job,
 }
 
 fn save(person: TestClient, paused: Bool = false, grace: Duration = 10m) -> Text {
@@ -27,7 +27,7 @@ test "missed slots open one incident, which a run by hand closes" with scenarios
     skip_to("03-01T12:30:00")
     _ = send_exit(db1, "03-01T12:30:00", 0)
     expect open_incident(admin) == "none"
-    expect times_in(admin.get("/missing"), "missing", "slot").size == 3
+    expect missing_at(admin, "/missing").size == 3
     expect admin.get("/jobs/backup").json_at("overdue") == "true"
   })
 }
@@ -92,7 +92,7 @@ test "a slot that's waiting counts after a change, but not after a pause" with s
     _ = save(admin, paused)
     _ = save(admin)
     skip_to("03-01T10:11:00")
-    expect times_in(admin.get("/missing"), "missing", "slot") == ["03-01T10:00"]
+    expect missing_at(admin, "/missing") == ["03-01T10:00"]
     expect open_incident(admin) == if paused { "none" } else { "missed 10:00:00 null" }
   })
 }
@@ -103,7 +103,7 @@ test "a slot that goes missing behind a later success opens nothing" with scenar
     skip_to("03-01T11:00:02")
     _ = send_log(db1, "03-01T11:00:02")
     skip_to("03-01T13:29:00")
-    expect times_in(admin.get("/missing"), "missing", "slot") == ["03-01T10:00"]
+    expect missing_at(admin, "/missing") == ["03-01T10:00"]
     expect open_incident(admin) == "none"
     skip_to("03-01T13:31:00")
     expect open_incident(admin) == "missed 12:00:00 null"

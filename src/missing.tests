@@ -3,15 +3,10 @@ import tasks
 import server/attachments
 import server/saved_state
 import server/scenarios { TestClient, becomes_true, kill, move_clock, start, wait }
-import ./cron { at, valid }
 import ./job { Definition }
-import ./retention { Policy }
-import ./scenes { job_json, send_log, skip_to, times_in, with_job }
+import ./samples { definition_of, hour }
+import ./scenes { job_json, minute_text, missing_at, send_log, skip_to, times_in, with_job }
 import ./uploads
-
-fn missing_at(person: TestClient, path: Str = "/jobs/backup/missing") -> List<Text> {
-  times_in(person.get(path), "missing", "slot")
-}
 
 test "a slot is missing once its grace period is over, and not before" with scenarios {
   with_job("@hourly", (admin, _) => {
@@ -156,11 +151,11 @@ type Step = pass(Minutes) | upload(Minutes) | follow(Plan) | pause | allow(Grace
 
 // The model counts minutes from midnight, and lists every slot as its minute comes.
 test "the missing slots are those of a plain model" (steps: List<Step>) {
-  midnight = at("2027-03-01T00:00:00Z")
+  midnight = hour(0)
   var plan = Plan.often, is_paused = false, grace: GraceMinutes = 10, now = 0
   var slots = List<Int>(), starts = Set<Int>(), filled = Set<Int>(), overdue = Set<Int>()
   var state = State {}
-  state.jobs.insert("a", Job(definition_for(plan, grace, is_paused), midnight))
+  state.jobs.insert("a", Job(definition_of(plan.cron, 1m * grace, is_paused: is_paused), midnight))
 
   for step in steps + [:check] {
     var tx = saved_state.fake_tx("", midnight + 1m * now)
@@ -199,15 +194,10 @@ test "the missing slots are those of a plain model" (steps: List<Step>) {
     if step is :follow(_) | :pause | :allow(_) {
       _ = state.jobs.update(
         "a",
-        job => job.redefine(definition_for(plan, grace, is_paused), tx.now),
+        job => job.redefine(definition_of(plan.cron, 1m * grace, is_paused: is_paused), tx.now),
       )
     }
   }
-}
-
-fn definition_for(plan: Plan, grace: GraceMinutes, is_paused: Bool) -> Definition {
-  keep = Policy { days: 1, weeks: 0, months: 0 }
-  Definition { machine: "db1", cron: valid(plan.cron), grace_seconds: grace * 60, keep, is_paused }
 }
 
 test "a slot that hasn't come isn't missing, though the clock was once past it" with scenarios {
@@ -296,10 +286,6 @@ fn slots_after(now: Int, plan: Plan) -> List<Int> {
   List
     .filled_by(17 * 60, minute => minute)
     .filter(minute => minute > now and minute % plan.every_minutes == 0)
-}
-
-fn minute_text(minute: Int) -> Text {
-  "03-01T{(minute / 60).zero_pad(2)}:{(minute % 60).zero_pad(2)}"
 }
 
 test "a window that begins in the future has no missing slots" with scenarios {

@@ -3,12 +3,13 @@ import server/rules
 import server/saved_state
 import server/saved_state_disk
 import server/scenarios { TestClient, checkpoint, kill, start, wait }
-import ./cron
 import ./job { Definition, Job }
 import ./main
 import ./missing
+import ./samples { at }
 import ./scenes {
-  alert_setting, add_key, incidents_at, job_json, log_in, open_incident, skip_to, with_key,
+  add_key, admin_settings, alert_setting, incidents_at, job_json, log_in, open_incident, skip_to,
+  with_key,
 }
 import ./state { database }
 
@@ -29,7 +30,7 @@ fn make_older() {
     database.change(rules.no_caller(), (state, tx) => {
       for name in state.jobs.all().keys() {
         definition = Definition { ..state.job(name).definition, is_paused: false }
-        var job = Job(definition, cron.at("2027-03-01T09:00:01Z"))
+        var job = Job(definition, at("2027-03-01T09:00:01Z"))
         if name == "paused" {
           job.redefine(Definition { ..definition, is_paused: true }, tx.now)
         }
@@ -44,8 +45,7 @@ fn make_older() {
 
 // It's 11:30, and every job has missed 10:00 and 11:00. The server isn't running.
 fn with_older_data(scene: fn(TestClient)) {
-  settings: List<Str> = ["ADMIN_NAME=admin", "ADMIN_PASSWORD=admin password"]
-  scenarios.run(main_on_older_data, settings: settings, () => {
+  scenarios.run(main_on_older_data, settings: admin_settings(), () => {
     admin = log_in("admin")
     db1 = with_key("db1", add_key(admin, "db1"))
     for name in ["failed", "missed", "paused", "recovered"] {

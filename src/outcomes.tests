@@ -1,7 +1,7 @@
 // Compares the server's incidents with a plain model, which counts minutes from midnight. It takes
 // the missing slots from the server's list, which missing.tests checks.
 import server/scenarios { TestClient, wait }
-import ./scenes { incidents_at, job_json, send_exit, skip_to, times_in, with_job }
+import ./scenes { incidents_at, job_json, minute_text, missing_at, send_exit, skip_to, with_job }
 
 table Span | minutes: Int {
   zero     | 0
@@ -32,18 +32,16 @@ data Model {
   closed: List<Text> = [],
 }
 
-fn clock_text(minute: Int) -> Text { "{(minute / 60).zero_pad(2)}:{(minute % 60).zero_pad(2)}" }
-
 // The seconds grow with each step, so that a later visit to the same minute is at a later time.
 fn Model.move_clock(edit self, minutes: Int, step: Int) {
   if minutes == 0 { return }
   @now += minutes
-  skip_to("03-01T{clock_text(@now)}:{(5 * step).zero_pad(2)}")
+  skip_to("{minute_text(@now)}:{(5 * step).zero_pad(2)}")
 }
 
 // In order. The sort is stable, so a run wins a tie.
 fn Model.outcomes(self, person: TestClient) -> List<Event> {
-  slots = times_in(person.get("/missing?limit=1000"), "missing", "slot").map(text => {
+  slots = missing_at(person, "/missing?limit=1000").map(text => {
     (hour, minute) = (text[6..8].to_int(), text[9..].to_int())
     Event { minute: 60 * (hour else panic("hour")) + (minute else panic("minute")), kind: :missed }
   })
@@ -63,7 +61,7 @@ fn Model.open_if_broken(edit self, outcomes: [Event]) {
   }) else return
 
   exit_code = if first.kind is :failed { "1" } else { "null" }
-  @open = "{first.kind.name} {clock_text(first.minute)}:00 {exit_code}"
+  @open = "{first.kind.name} {minute_text(first.minute)[6..]}:00 {exit_code}"
 }
 
 test "the incidents are those of a plain model" (steps: [Step; 11]) with scenarios {
@@ -83,7 +81,7 @@ test "the incidents are those of a plain model" (steps: [Step; 11]) with scenari
           run = Event { minute: model.now - ago.minutes, kind }
           if model.runs.any(other => other.minute == run.minute) { continue }
           code = if kind is :success { 0 } else { 1 }
-          expect send_exit(db1, "03-01T{clock_text(run.minute)}:00", code).status() == 201
+          expect send_exit(db1, "{minute_text(run.minute)}:00", code).status() == 201
           model.runs.push(run)
           if kind is :success and model.outcomes(admin).last() == run { model.close("run") }
         }

@@ -1,5 +1,5 @@
 import server/scenarios { anonymous, start }
-import ./scenes { add_person, job_json, with_server }
+import ./scenes { add_person, admin_settings, job_json, with_server }
 
 test "a person can work with jobs until the admin removes them" with scenarios {
   with_server(() => {
@@ -45,15 +45,11 @@ test "a new password or a logout ends a session" with scenarios {
   })
 }
 
-fn restart_with_admin(name: Str) {
-  start(["ADMIN_NAME={name}", "ADMIN_PASSWORD={name} password"])
-}
-
 test "an admin who has left is removed by the one who replaces them" with scenarios {
   with_server(() => {
     former = scenes.log_in("admin")
     id = former.get("/people").text_at("people.0.id")
-    restart_with_admin("boss")
+    start(admin_settings("boss"))
     expect scenes.log_in("boss").delete("/people/{id}").status() == 204
     expect former.get("/jobs").status() == 401
   })
@@ -66,7 +62,7 @@ test "the latest admin can remove everyone else, and nobody can remove them" wit
     var names: List<Text> = ["ann", "admin"]
     for _ in 0..3 {
       name = each("admin", "boss", "chief")
-      restart_with_admin(name)
+      start(admin_settings(name))
       names.push_unique(name)
     }
 
@@ -87,7 +83,7 @@ test "the latest admin can remove everyone else, and nobody can remove them" wit
     for name in names { expect latest.delete("/people/{ids[name]}").status() == 204 }
 
     // A setting that was left behind doesn't bring a removed admin back.
-    restart_with_admin("admin")
+    start(admin_settings("admin"))
     for person in people { expect person.get("/jobs").status() == 401 }
     expect latest.get("/people").int_at("people.size") == 1
   })

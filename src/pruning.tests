@@ -4,16 +4,15 @@ import server/saved_state
 import server/scenarios {
   TestClient, becomes_true, count_files_containing, day, kill, move_clock, set_disk_fault, start,
 }
-import ./cron { at, valid }
 import ./job { Definition, Job }
 import ./logs as log_routes
 import ./retention { Few, FiledLog, Policy, kept_by_model }
-import ./scenes { downloaded, job_json, log_path, run_path, send_log, skip_to, times_in, with_job }
-import ./uploads
-
-fn kept_logs(person: TestClient) -> List<Text> {
-  times_in(person.get("/jobs/backup/logs"), "runs", "started_at")
+import ./samples { definition_of, hour, only_days }
+import ./scenes {
+  downloaded, job_json, kept_logs, log_path, missing_at, run_path, send_log, set_clock, skip_to,
+  with_job,
 }
+import ./uploads
 
 test "at midnight, logs are pruned and their files freed, but their runs stay" with scenarios {
   with_job("@hourly", (admin, db1) => {
@@ -32,7 +31,7 @@ test "at midnight, logs are pruned and their files freed, but their runs stay" w
     expect admin.get("/jobs/backup/runs").int_at("runs.size") == 6
     expect admin.get(run_path("03-01T10:00:00")).json_at("log_kept") == "false"
     expect admin.get("{run_path("03-01T10:00:00")}/log").status() == 410
-    expect times_in(admin.get("/missing"), "missing", "slot").last() == "03-01T12:00"
+    expect missing_at(admin, "/missing").last() == "03-01T12:00"
 
     // A retry doesn't bring a pruned log back.
     expect send_log(db1, "03-01T10:00:00", "log of 03-01T10:00").json_at("log_kept") == "false"
@@ -53,7 +52,7 @@ test "the latest day keeps its log when a longer grace period files a newer one 
   with_job("59 23 * * *", (admin, db1) => {
     skip_to("03-02T23:00:00")
     expect send_log(db1, "03-02T06:00:00").json_at("slot") == "null"
-    one_day = job_json("59 23 * * *", grace: 12h).replace(`"days":2`, `"days":1`)
+    one_day = job_json("59 23 * * *", grace: 12h, keep: Policy { days: 1, weeks: 2, months: 2 })
     expect admin.put("/jobs/backup", one_day).int_at("keep.days") == 1
     expect send_log(db1, "03-02T07:00:00").text_at("slot") == "2027-03-01T23:59:00.000Z"
     _ = send_log(db1, "03-02T05:00:00")
@@ -72,15 +71,9 @@ test "a job that stops keeps its logs, and a night that's missed is made up" wit
   })
 }
 
-// A Monday, which is also the first of a month.
-fn hour(n: Int) -> Moment { at("2027-03-01T00:00:00Z") + 1h * n }
-
-fn days(count: Few) -> Policy { Policy { days: count, weeks: 0, months: 0 } }
-
 // The job has a slot each Monday at midnight.
 fn weekly(keep: Policy, grace: Duration = 1m) -> Definition {
-  grace_seconds = grace.seconds()
-  Definition { machine: "db1", cron: valid("0 0 * * mon"), grace_seconds, keep, is_paused: false }
+  definition_of("0 0 * * mon", grace, keep)
 }
 
 fn State.define(edit self, name: Str, definition: Definition) {
@@ -100,7 +93,7 @@ fn State.kept(self, name: Str) -> List<Moment> { @logs.all().under(name).keys().
 // Jobs "a" and "ab" keep two days and one, and each has two logs on each of three days.
 fn at_nightfall(edit tx: Tx) -> State {
   var state = State {}
-  for (name, keep) in [("a", days(2)), ("ab", days(1))] {
+  for (name, keep) in [("a", only_days(2)), ("ab", only_days(1))] {
     state.define(name, weekly(keep))
     state.upload(name, [0, 12, 24, 36, 48, 60])
   }
@@ -130,7 +123,7 @@ test "counts that are changed between two batches apply to the logs that are lef
   var tx = saved_state.fake_tx("", hour(240)), state = at_nightfall(edit tx)
   prune_some(edit state, edit tx, "a", 2)
   count = each(1, 3)
-  state.define("a", weekly(days(count)))
+  state.define("a", weekly(only_days(count)))
   prune_some(edit state, edit tx, "a", 4)
   expect state.kept("a") == [hour(12), hour(36), hour(60)].last_items(count)
   expect not state.to_prune.has("a")
@@ -164,7 +157,7 @@ test "each batch removes only what a plain model would, whatever happens between
   steps: List<Step>,
 ) {
   var state = State {}, tx = saved_state.fake_tx("", hour(2000))
-  var keep = days(1), logs = List<FiledLog>(), uploaded = Set<Int>(), is_due = false
+  var keep = only_days(1), logs = List<FiledLog>(), uploaded = Set<Int>(), is_due = false
   state.define("a", weekly(keep))
 
   for step in steps + [:night] + List.filled(steps.size + 1, Step.batch(1)) {
@@ -235,8 +228,7 @@ test "a full disk at midnight only delays pruning" with scenarios {
 // been set back to 1 March.
 fn after_clock_was_ahead(days_kept: Int, dates: [Str], scene: fn(TestClient, TestClient)) {
   with_job("0 2 * * *", (admin, db1) => {
-    keep = "\"days\":{days_kept},\"weeks\":0,\"months\":0"
-    job = job_json("0 2 * * *").replace(`"days":2,"weeks":2,"months":2`, keep)
+    job = job_json("0 2 * * *", keep: only_days(days_kept))
     expect admin.put("/jobs/backup", job).int_at("keep.months") == 0
     for date in dates { run_on(db1, date) }
     skip_to("03-01T12:00:00")

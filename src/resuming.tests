@@ -1,6 +1,6 @@
 // Which failures count after a resume, down to fractions of a second.
 import server/scenarios { kill, wait }
-import ./cron { at }
+import ./samples { at }
 import ./scenes { job_json, open_incident, send_exit, set_clock, skip_to, with_job }
 
 // A run's start, from the beginning of the resume's second. A machine's clock may be ahead.

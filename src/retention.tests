@@ -1,5 +1,5 @@
 import zone
-import ./cron { at }
+import ./samples { at }
 
 // Logs that are filed under these times, of which the first started last.
 fn filed_under(times: [Moment]) -> List<FiledLog> {

@@ -1,33 +1,39 @@
 // Helpers for tests that run the real server on a simulated network, disk and clock. Each scene
 // starts on Monday 2027-03-01, just after 09:00 UTC.
 import json
-import time
 import server/scenarios {
-  Reply, TestClient, anonymous, as_user, checkpoint, move_clock, peer_address, wait,
+  Reply, TestClient, anonymous, as_user, checkpoint, main_host, move_clock, peer_address, wait,
 }
 import ./main
+import ./retention { Policy }
+import ./samples { at }
 
-pub fn with_server(scene: fn()) {
-  scenarios.run(main.main, settings: ["ADMIN_NAME=admin", "ADMIN_PASSWORD=admin password"], scene)
+// The settings that add an admin, who can then `log_in`.
+pub fn admin_settings(name: Str = "admin") -> List<Text> {
+  ["ADMIN_NAME={name}", "ADMIN_PASSWORD={name} password"]
 }
+
+pub fn with_server(scene: fn()) { scenarios.run(main.main, settings: admin_settings(), scene) }
 
 pub fn log_in(name: Str) -> TestClient {
   as_user(name)
     .with_login(anonymous().post("/login", "name={name}&password={name}+password", :form))
 }
 
-// The definition of a job that keeps two days, two weeks and two months.
+// The body of a request that saves a job.
 pub fn job_json(
   cron: Str,
   machine: Str = "db1",
   paused: Bool = false,
   grace: Duration = 10m,
+  keep: Policy = Policy { days: 2, weeks: 2, months: 2 },
 ) -> Text {
+  counts = json.object().put("days", keep.days).put("weeks", keep.weeks).put("months", keep.months)
   json.object()
     .put("machine", machine)
     .put("cron", cron)
     .put("grace_seconds", grace.seconds())
-    .object("keep", json.object().put("days", 2).put("weeks", 2).put("months", 2))
+    .object("keep", counts)
     .put("paused", paused)
     .finish()
 }
@@ -95,10 +101,10 @@ pub fn send_exit(machine: TestClient, start: Str, exit_code: Int, log: Str = "do
 }
 
 // The cause, time and exit code of the incident at this place, as in "failed 10:00:02 3".
-pub fn incident_at(reply: Reply, at: Str) -> Text {
-  if reply.json_at(at) == "null" { return "none" }
-  since = reply.text_at("{at}.since")
-  "{reply.text_at("{at}.cause")} {since[11..19]} {reply.json_at("{at}.exit_code")}"
+fn incident_at(reply: Reply, place: Str) -> Text {
+  if reply.json_at(place) == "null" { return "none" }
+  since = reply.text_at("{place}.since")
+  "{reply.text_at("{place}.cause")} {since[11..19]} {reply.json_at("{place}.exit_code")}"
 }
 
 pub fn open_incident(person: TestClient, job: Str = "backup") -> Text {
@@ -118,8 +124,7 @@ pub fn incidents_at(person: TestClient, path: Str = "/incidents") -> List<Text> 
 
 // Sets the clock to a time such as "03-01T10:00:02" in 2027.
 pub fn set_clock(target: Str) {
-  moment = time.parse("2027-{target}Z") else panic("a test's time is valid")
-  move_clock(moment - Moment.from_ms(checkpoint().at))
+  move_clock(at("2027-{target}Z") - Moment.from_ms(checkpoint().at))
 }
 
 // Sets the clock, and lets background work catch up.
@@ -131,4 +136,25 @@ pub fn skip_to(target: Str) {
 // One time from each item of a list, as in "03-01T10:00".
 pub fn times_in(reply: Reply, list: Str, field: Str) -> List<Text> {
   List.filled_by(reply.int_at("{list}.size"), i => copy reply.text_at("{list}.{i}.{field}")[5..16])
+}
+
+// The same form, for a count of minutes from the start of 1 March.
+pub fn minute_text(minute: Int) -> Text {
+  "03-01T{(minute / 60).zero_pad(2)}:{(minute % 60).zero_pad(2)}"
+}
+
+pub fn missing_at(person: TestClient, path: Str = "/jobs/backup/missing") -> List<Text> {
+  times_in(person.get(path), "missing", "slot")
+}
+
+pub fn kept_logs(person: TestClient) -> List<Text> {
+  times_in(person.get("/jobs/backup/logs"), "runs", "started_at")
+}
+
+pub fn fill_disk() {
+  main_host().edit_disk(disk => { disk.free_bytes = 0 })
+}
+
+pub fn make_room() {
+  main_host().edit_disk(disk => { disk.free_bytes = 1 << 40 })
 }

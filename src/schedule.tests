@@ -1,4 +1,4 @@
-import ./cron { at, valid }
+import ./samples { at, valid }
 
 fn hourly_from(start: Str) -> Schedule {
   var schedule = Schedule()

@@ -1,25 +1,9 @@
 // These tests break each rule in `State.rules` on purpose. The routes never do, so nothing else
 // would notice if a rule were weakened or removed.
-import ./cron { at, valid }
-import ./job { Definition }
 import ./outcomes { Failure }
-import ./retention { Policy }
+import ./samples { definition_of, hour }
 
-fn hour(n: Int) -> Moment { at("2027-03-01T00:00:00Z") + 1h * n }
-
-fn hourly_job() -> Job {
-  keep = Policy { days: 1, weeks: 0, months: 0 }
-  Job(
-    Definition {
-      machine: "db1",
-      cron: valid("@hourly"),
-      grace_seconds: 600,
-      keep,
-      is_paused: false,
-    },
-    hour(0),
-  )
-}
+fn hourly_job() -> Job { Job(definition_of("@hourly"), hour(0)) }
 
 fn add_run(edit state: State, name: Str, started_at: Moment, slot: Moment?) {
   run = Run {

@@ -3,10 +3,10 @@ import server/rules
 import server/saved_state
 import server/saved_state_disk
 import server/scenarios { TestClient, kill, start }
-import ./cron { at }
 import ./job { Job }
 import ./main
-import ./scenes { job_json, log_in, skip_to, times_in }
+import ./samples { at }
+import ./scenes { admin_settings, job_json, log_in, missing_at, skip_to }
 import ./state { database }
 
 // With OLDER set, this first leaves the data as an older release would have.
@@ -34,8 +34,7 @@ fn forget_extensions() {
 }
 
 fn with_hourly_job(scene: fn(TestClient)) {
-  settings: List<Str> = ["ADMIN_NAME=admin", "ADMIN_PASSWORD=admin password"]
-  scenarios.run(main_on_older_data, settings: settings, () => {
+  scenarios.run(main_on_older_data, settings: admin_settings(), () => {
     admin = log_in("admin")
     _ = admin.put("/jobs/backup", job_json("@hourly"))
     scene(admin)
@@ -47,15 +46,13 @@ fn restart(is_older: Bool) {
   start([if is_older { "OLDER=yes" } else { "OLDER=no" }])
 }
 
-fn missed(person: TestClient) -> List<Text> { times_in(person.get("/missing"), "missing", "slot") }
-
 test "an upgrade keeps the slots that a longer grace period had left listed" with scenarios {
   with_hourly_job(admin => {
     skip_to("03-01T11:30:00")
     _ = admin.put("/jobs/backup", job_json("@hourly", grace: 3h))
     restart(is_older: true)
     skip_to("03-01T12:30:00")
-    expect missed(admin) == ["03-01T11:00", "03-01T10:00"]
+    expect missing_at(admin, "/missing") == ["03-01T11:00", "03-01T10:00"]
   })
 }
 
@@ -65,9 +62,9 @@ test "neither an upgrade nor a later restart keeps the false alarms of a clock t
     skip_to("03-01T11:30:00")
     skip_to("03-01T10:01:00")
     restart(is_older: true)
-    expect missed(admin).is_empty()
+    expect missing_at(admin, "/missing").is_empty()
     skip_to("03-01T11:01:00")
     restart(is_older: false)
-    expect missed(admin) == ["03-01T10:00"]
+    expect missing_at(admin, "/missing") == ["03-01T10:00"]
   })
 }
