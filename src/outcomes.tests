@@ -1,5 +1,5 @@
 // Compares the server's incidents with a plain model, which counts minutes from midnight. It takes
-// the missing slots from the server's list, which missing.tests checks.
+// the missing slots from the server's list, which missing_models.tests checks.
 import server/scenarios { TestClient, wait }
 import ./scenes { incidents_at, job_json, minute_text, missing_at, send_exit, skip_to, with_job }
 
