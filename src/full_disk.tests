@@ -3,10 +3,7 @@ import server/scenarios {
   Reply, TestClient, anonymous, becomes_true, checkpoint, kill, main_host, move_clock,
   program_is_running, set_disk_fault, wait,
 }
-import ./scenes {
-  alerts_since, downloaded, fill_disk, incidents_at, job_json, log_path, make_room, missing_at,
-  send_log, skip_to, times_in, with_alerts, with_job,
-}
+import ./scenes { alerts_since, downloaded, fill_disk, incidents_at, job_json, log_path, make_room, missing_at, send_log, skip_to, times_in, with_alerts, with_job }
 
 fn health() -> Int { anonymous().get("/healthz").status() }
 

@@ -8,10 +8,7 @@ import ./job { Definition, Job }
 import ./logs as log_routes
 import ./retention { Few, FiledLog, Policy, kept_by_model }
 import ./samples { definition_of, hour, only_days }
-import ./scenes {
-  downloaded, job_json, kept_logs, log_path, missing_at, run_path, send_log, set_clock, skip_to,
-  with_job,
-}
+import ./scenes { downloaded, job_json, kept_logs, log_path, missing_at, run_path, send_log, set_clock, skip_to, with_job }
 import ./uploads
 
 test "at midnight, logs are pruned and their files freed, but their runs stay" with scenarios {
