@@ -7,24 +7,12 @@ import queue
 import subprocess
 import threading
 import unittest
-import urllib.request
 from pathlib import Path
 
-URL = os.environ["URL"]
-PASSWORD = "a long password"
+from helpers.archive import add_key, call, environment, log_in, start_server
+
 PATH = "/hooks/s3cret/?room=ops%20team"
 KEEP = {"days": 1, "weeks": 0, "months": 0}
-
-
-def call(method, path, body, token=""):
-    headers = {"Authorization": f"Bearer {token}", "Content-Type": "application/json"}
-    request = urllib.request.Request(URL + path, json.dumps(body).encode(), headers, method=method)
-    with urllib.request.urlopen(request) as reply:
-        return json.load(reply)
-
-
-def settings(address):
-    return {**os.environ, "ADMIN_NAME": "admin", "ADMIN_PASSWORD": PASSWORD, "ALERT_URL": address}
 
 
 class Receiver(http.server.BaseHTTPRequestHandler):
@@ -44,21 +32,10 @@ class Receiver(http.server.BaseHTTPRequestHandler):
 
 
 class Alerts(unittest.TestCase):
-    def start(self, address):
-        with open("server.log", "a") as log:
-            server = subprocess.Popen(
-                os.environ["PROGRAM"], env=settings(address), stdout=log, stderr=log
-            )
-        self.addCleanup(server.wait)
-        self.addCleanup(server.kill)
-        retries = ["--retry", "60", "--retry-delay", "1", "--retry-all-errors"]
-        subprocess.run(["curl", "-fs", *retries, "-o", os.devnull, f"{URL}/healthz"], check=True)
-        return server
-
     def test_an_invalid_address_stops_the_start_and_is_not_printed(self):
         for address in ["chat", "ftp://chat", "http://", "http://chat:99999", "http://chat/a/.."]:
             with self.subTest(address):
-                env = {**settings(f"{address}/s3cret"), "DATA": "unused"}
+                env = environment(ALERT_URL=f"{address}/s3cret", DATA="unused")
                 run = subprocess.run(
                     os.environ["PROGRAM"], env=env, capture_output=True, timeout=60
                 )
@@ -73,11 +50,11 @@ class Alerts(unittest.TestCase):
         self.addCleanup(receiver.server_close)
         self.addCleanup(receiver.shutdown)
         address = f"http://localhost:{receiver.server_port}{PATH}"
-        server = self.start(address)
+        server = start_server(self.addCleanup, ALERT_URL=address)
 
-        token = call("POST", "/login", {"name": "admin", "password": PASSWORD})["token"]
-        key = call("POST", "/machines/db1/keys", {"password": PASSWORD}, token)["key"]
-        call("PUT", "/jobs/backup", {"machine": "db1", "cron": "@yearly", "keep": KEEP}, token)
+        log_in()
+        key = add_key("db1")["key"]
+        call("PUT", "/jobs/backup", {"machine": "db1", "cron": "@yearly", "keep": KEEP})
         for day, code in [(1, 2), (2, 0)]:
             call("PUT", f"/jobs/backup/runs/2020-01-0{day}T00:00:00Z?exit_code={code}", "log", key)
 
@@ -85,7 +62,7 @@ class Alerts(unittest.TestCase):
         server.kill()
         server.wait()
         Receiver.status = 204
-        self.start(address)
+        start_server(self.addCleanup, ALERT_URL=address)
         while json.loads(tries[-1][2])["event"] == "opened":
             tries.append(Receiver.tries.get(timeout=60))
 

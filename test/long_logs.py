@@ -1,17 +1,17 @@
 #!/usr/bin/env python3
-"""Tries wrapper/archive-run with logs around the service's limit, using wrapper.py's helpers."""
+"""Tries wrapper/archive-run with logs around the service's limit."""
 import itertools
 import json
 import os
 import random
 import re
-import resource
-import signal
 import time
 import unittest
 from pathlib import Path
 
-from wrapper import Run, call, forward, pass_on, proxy, setUpModule, with_date
+from helpers.archive import call
+from helpers.proxies import forward, pass_on, proxy
+from helpers.runs import Run, limit_files, setUpModule, with_date
 
 MIB = 1 << 20
 
@@ -52,8 +52,7 @@ class LongLogs(unittest.TestCase):
 
     def test_a_job_that_fills_the_disk_has_the_ends_of_what_fit_stored(self):
         def fill_disk():
-            signal.signal(signal.SIGXFSZ, signal.SIG_IGN)
-            resource.setrlimit(resource.RLIMIT_FSIZE, (280 * MIB, 280 * MIB))
+            limit_files(280 * MIB)
             os.dup2(os.open("/dev/full", os.O_WRONLY), 2)
 
         run = Run("cat long; exit 3", prepare=fill_disk).finish()

@@ -1,5 +1,5 @@
 #!/usr/bin/env python3
-"""Tries wrapper/archive-run with signals, using wrapper.py's helpers."""
+"""Tries wrapper/archive-run with signals."""
 import contextlib
 import itertools
 import os
@@ -10,7 +10,8 @@ import time
 import unittest
 from pathlib import Path
 
-from wrapper import WRAPPER, Run, pass_on, proxy, reset, setUpModule, wait_for_file, with_sleep
+from helpers.proxies import pass_on, proxy, reset
+from helpers.runs import WRAPPER, Run, setUpModule, wait_for_file, with_sleep
 
 # The wrapper has to outlast every signal but these.
 OTHER_SIGNALS = [

@@ -1,5 +1,5 @@
 #!/usr/bin/env python3
-"""Tries how long wrapper/archive-run waits for the service, using wrapper.py's helpers.
+"""Tries how long wrapper/archive-run waits for the service.
 
 The wrapper's clock and the service's go ten times as fast here. slow/waits.sh runs it in real time.
 """
@@ -15,7 +15,8 @@ import time
 import unittest
 from pathlib import Path
 
-from wrapper import WRAPPER, Run, forward, pass_on, proxy, refuse, reset, setUpModule, with_command
+from helpers.proxies import forward, pass_on, proxy, refuse, reset
+from helpers.runs import WRAPPER, Run, setUpModule, with_command
 
 IS_REAL_TIME = "REAL_TIME" in os.environ
 SPEED = 1 if IS_REAL_TIME else 10

@@ -1,237 +1,18 @@
 #!/usr/bin/env python3
 """Tries wrapper/archive-run against the built server. Like run.sh, it runs in an empty folder."""
-import contextlib
 import functools
-import http.server
-import io
 import itertools
-import json
 import os
 import re
-import resource
-import shutil
-import signal
 import socket
-import socketserver
-import struct
-import subprocess
-import tempfile
-import threading
-import time
 import unittest
-import urllib.request
 from pathlib import Path
 
-WRAPPER = Path(__file__).resolve().parent.parent / "wrapper/archive-run"
-URL = os.environ["URL"]
-PASSWORD = "a long password"
-job_numbers = itertools.count()
-token = ""
-
-
-def call(method, path, body=None):
-    headers = {"Authorization": f"Bearer {token}", "Content-Type": "application/json"}
-    data = body and json.dumps(body).encode()
-    request = urllib.request.Request(URL + path, data, headers, method=method)
-    with urllib.request.urlopen(request) as reply:
-        return reply.read()
-
-
-def wait_for_file(path):
-    deadline = time.monotonic() + 60
-    while not path.exists():
-        assert time.monotonic() < deadline, f"{path} never appeared"
-        time.sleep(0.01)
-
-
-def setUpModule():
-    global token
-    # If this script was started with one of these ignored, the wrapper would inherit that.
-    for number in [signal.SIGHUP, signal.SIGINT, signal.SIGQUIT, signal.SIGTERM]:
-        signal.signal(number, signal.default_int_handler)
-
-    settings = {**os.environ, "ADMIN_NAME": "admin", "ADMIN_PASSWORD": PASSWORD}
-    with open("server.log", "w") as log:
-        server = subprocess.Popen(os.environ["PROGRAM"], env=settings, stdout=log, stderr=log)
-    unittest.addModuleCleanup(server.wait)
-    unittest.addModuleCleanup(server.terminate)
-    retries = ["--retry", "60", "--retry-delay", "1", "--retry-all-errors"]
-    subprocess.run(["curl", "-fs", *retries, "-o", os.devnull, f"{URL}/healthz"], check=True)
-
-    login = call("POST", "/login", {"name": "admin", "password": PASSWORD})
-    token = json.loads(login)["token"]
-    key = call("POST", "/machines/db1/keys", {"password": PASSWORD})
-    Path("key").write_text(json.loads(key)["key"])
-
-
-def with_command(name, script):
-    """Returns a PATH on which this command runs this script."""
-    command = Path(tempfile.mkdtemp(dir=".")) / name
-    command.write_text(f"#!/bin/sh\n{script}\n")
-    command.chmod(0o755)
-    return f"{command.parent}:{os.environ['PATH']}"
-
-
-def with_date(date):
-    return with_command("date", f"echo {date}")
-
-
-def with_sleep(script):
-    """Returns a PATH on which a sleep for whole seconds runs this script instead."""
-    real = shutil.which("sleep")
-    return with_command("sleep", f'case $1 in *.*) exec {real} "$1" ;; esac\n{script}')
-
-
-def without_waits():
-    """Returns a PATH on which the wrapper's waits between tries are only noted, for Run.waited."""
-    return with_sleep('echo "$1" >>"$TMPDIR.waits"')
-
-
-@contextlib.contextmanager
-def other_server(status, body=b""):
-    """Yields the address of a server that isn't the archive, and always gives this reply."""
-
-    class Handler(http.server.BaseHTTPRequestHandler):
-        protocol_version = "HTTP/1.1"
-
-        def do_PUT(self):
-            self.rfile.read(int(self.headers["Content-Length"]))
-            self.send_response(status)
-            self.send_header("Location", f"https://localhost{self.path}")
-            self.send_header("Content-Length", str(len(body)))
-            self.end_headers()
-            self.wfile.write(body)
-
-        def log_message(self, *_):
-            pass
-
-    with http.server.HTTPServer(("127.0.0.1", 0), Handler) as server:
-        threading.Thread(target=server.serve_forever, args=[0.01]).start()
-        try:
-            yield f"http://127.0.0.1:{server.server_port}"
-        finally:
-            server.shutdown()
-
-
-@contextlib.contextmanager
-def proxy(*plans):
-    """Yields the address of a proxy to the archive, and a list of the connections that it has had.
-
-    Each plan is a function that deals with one connection, and the last one deals with the rest.
-    """
-    connections = []
-
-    class Handler(socketserver.BaseRequestHandler):
-        def handle(self):
-            plan = plans[min(len(connections), len(plans) - 1)]
-            connections.append(plan)
-            with self.request:
-                self.request.settimeout(60)
-                plan(self.request)
-
-    with socketserver.TCPServer(("127.0.0.1", 0), Handler) as server:
-        threading.Thread(target=server.serve_forever, args=[0.01]).start()
-        try:
-            yield f"http://127.0.0.1:{server.server_address[1]}", connections
-        finally:
-            server.shutdown()
-
-
-def forward(client, read=io.BufferedReader.read):
-    """Passes a whole request on to the archive, and returns its reply."""
-    with client.makefile("rb") as stream:
-        head = b"".join(itertools.takewhile(bytes.strip, stream))
-        client.sendall(b"HTTP/1.1 100 Continue\r\n\r\n")
-        body = read(stream, int(re.search(rb"Content-Length: (\d+)", head)[1]))
-    head = head.replace(b"Expect: 100-continue\r\n", b"") + b"Connection: close\r\n\r\n"
-    storing = Path(re.search(rb"/jobs/(\w+)", head)[1].decode() + ".storing")  # waits.py reads it.
-    storing.touch()
-    try:
-        with socket.create_connection(("127.0.0.1", int(os.environ["PORT"]))) as archive:
-            archive.sendall(head + body)
-            return b"".join(iter(lambda: archive.recv(65536), b""))
-    finally:
-        storing.unlink()
-
-
-def pass_on(client):
-    client.sendall(forward(client))
-
-
-def reset_on_close(client):
-    client.setsockopt(socket.SOL_SOCKET, socket.SO_LINGER, struct.pack("ii", 1, 0))
-
-
-def reset(client):
-    client.recv(10)
-    reset_on_close(client)
-
-
-def cut_request(client, size, end):
-    client.recv(size, socket.MSG_WAITALL)
-    end(client)
-
-
-def cut_reply(client, size, end):
-    client.sendall(forward(client)[:size])
-    end(client)
-
-
-def refuse(client, status):
-    """Replies without reading the body, and so may break the connection too."""
-    client.recv(65536)
-    client.sendall(b"HTTP/1.1 %d No\r\nContent-Length: 0\r\n\r\n" % status)
-
-
-def fill_disk():
-    """Makes this process's writes to a file fail after 1,000 bytes."""
-    signal.signal(signal.SIGXFSZ, signal.SIG_IGN)
-    resource.setrlimit(resource.RLIMIT_FSIZE, (1000, 1000))
-
-
-class Run:
-    """Starts a shell script under the wrapper, as a new job with a process group of its own."""
-
-    def __init__(self, script, prepare=None, wrapper=WRAPPER, **settings):
-        self.job = f"job{next(job_numbers)}"
-        keep = {"days": 7, "weeks": 4, "months": 12}
-        call("PUT", f"/jobs/{self.job}", {"machine": "db1", "cron": "* * * * *", "keep": keep})
-
-        self.temporary = Path(self.job).resolve()
-        self.temporary.mkdir()
-        self.settings = {
-            "PATH": os.environ["PATH"],
-            "TMPDIR": str(self.temporary),
-            "ARCHIVE_URL": URL,
-            "ARCHIVE_KEY_FILE": "key",
-            **settings,
-        }
-        self.process = subprocess.Popen(
-            [wrapper, self.job, "sh", "-c", script],
-            env=self.settings,
-            stdin=subprocess.DEVNULL,
-            stdout=subprocess.PIPE,
-            stderr=subprocess.STDOUT,
-            start_new_session=True,
-            preexec_fn=prepare,
-        )
-
-    def finish(self, timeout=60):
-        """Waits for the wrapper, and notes what it printed and what it stored."""
-        try:
-            self.printed = self.process.communicate(timeout=timeout)[0]
-        except subprocess.TimeoutExpired:
-            os.killpg(self.process.pid, signal.SIGKILL)
-            raise
-        self.status = self.process.returncode
-        waits = Path(f"{self.temporary}.waits")
-        self.waited = sum(map(float, waits.read_text().split())) if waits.exists() else 0
-        runs = f"/jobs/{self.job}/runs"
-        self.stored = [
-            (run["exit_code"], call("GET", f"{runs}/{run['started_at']}/log"))
-            for run in json.loads(call("GET", runs))["runs"]
-        ]
-        return self
+from helpers.archive import add_key, call
+from helpers.proxies import cut_reply, cut_request, forward, other_server, pass_on, proxy, refuse
+from helpers.proxies import reset, reset_on_close
+from helpers.runs import WRAPPER, Run, limit_files, setUpModule, wait_for_file, with_date
+from helpers.runs import without_waits
 
 
 class WholeOutput(unittest.TestCase):
@@ -333,7 +114,7 @@ class Retries(unittest.TestCase):
                 self.assertTrue(run.printed.endswith(b"\nprecious\n"), run.printed)
 
     def test_with_a_revoked_key_the_log_is_printed_at_once(self):
-        key = json.loads(call("POST", "/machines/db1/keys", {"password": PASSWORD}))
+        key = add_key("db1")
         Path("revoked").write_text(key["key"])
         call("DELETE", f"/machines/db1/keys/{key['id']}")
         run = Run("echo precious", ARCHIVE_KEY_FILE="revoked", PATH=without_waits()).finish()
@@ -364,7 +145,7 @@ class TemporaryFiles(unittest.TestCase):
             "no folder": ("", "", {"TMPDIR": "nowhere"}),
             "removed first": ('rm -r "$TMPDIR"', "", {}),
             "removed last": ("", 'rm -r "$TMPDIR"', {}),
-            "full": ("", "", {"prepare": fill_disk}),
+            "full": ("", "", {"prepare": lambda: limit_files(1000)}),
         }
         for trouble, status in itertools.product(troubles, [0, 3]):
             with self.subTest(trouble=trouble, status=status):
