@@ -3,7 +3,9 @@ import server/scenarios {
   FakeResponse, PeerRequest, Peers, TestClient, becomes_true, checkpoint, kill, move_clock,
   peer_address, set_peer, start, wait,
 }
-import ./scenes { job_json, open_incident, send_exit, skip_to, with_alerts }
+import ./scenes {
+  add_key, incidents_at, job_json, open_incident, send_exit, skip_to, with_alerts, with_key,
+}
 
 data Try { at: Moment, body: Text, summary: Text, is_accepted: Bool }
 
@@ -79,6 +81,25 @@ test "a failed run and a pause each make an alert, and a repeat or a further fai
       == `"Job backup on db1 failed: its run at 2027-03-01T10:00:02.000Z exited with 3."`
     expect field(1, "text")
       == `"Job backup on db1 was paused, after failing since 2027-03-01T10:00:02.000Z."`
+  })
+}
+
+test "a job that moves keeps its incident, and each run and alert names its own machine"
+    with scenarios {
+  with_alerts((admin, db1) => {
+    skip_to("03-01T10:00:02")
+    expect send_exit(db1, "03-01T10:00:02", 3).status() == 201
+    expect admin.put("/jobs/backup", job_json("@hourly", "db2")).status() == 200
+    expect send_exit(db1, "03-01T10:00:02", 3).status() == 404
+    skip_to("03-01T11:00:02")
+    expect send_exit(with_key("db2", add_key(admin, "db2")), "03-01T11:00:02", 0).status() == 201
+    wait(5s)
+
+    history = admin.get("/jobs/backup/runs")
+    expect history.text_at("runs.1.machine") == "db1" and history.text_at("runs.0.machine") == "db2"
+    expect incidents_at(admin) == ["failed 10:00:02 3 run"]
+    expect tried() == ["backup opened", "backup closed"]
+    expect field(0, "machine") == `"db1"` and field(1, "machine") == `"db2"`
   })
 }
 

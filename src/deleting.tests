@@ -8,7 +8,10 @@ import server/scenarios {
   wait,
 }
 import ./main
-import ./scenes { add_key, add_person, admin_settings, alert_setting, alerts_since, downloaded, fill_disk, job_json, kept_logs, log_in, log_path, open_incident, run_path, send_exit, skip_to, with_job, with_key }
+import ./scenes {
+  add_key, add_person, admin_settings, alert_setting, alerts_since, downloaded, fill_disk, job_json,
+  kept_logs, log_in, log_path, open_incident, run_path, send_exit, skip_to, with_job, with_key,
+}
 import ./state { database }
 
 const ten = "03-01T10:00:02"

@@ -9,7 +9,10 @@ import tasks
 import server/scenarios {
   becomes_true, checkpoint, DiskFault, count_files_containing, power_loss, set_disk_fault, wait,
 }
-import ./scenes { alerts_since, downloaded, incidents_at, kept_logs, log_path, missing_at, run_path, send_exit, send_log, skip_to, with_alerts, with_job }
+import ./scenes {
+  alerts_since, downloaded, incidents_at, kept_logs, log_path, missing_at, run_path, send_exit,
+  send_log, skip_to, with_alerts, with_job,
+}
 
 const crashes: List<FaultKind> = [:crash, :power_loss, :torn_power_loss]
 const full_disk: List<FaultKind> = [:disk_full]

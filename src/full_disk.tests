@@ -3,7 +3,10 @@ import server/scenarios {
   Reply, TestClient, anonymous, becomes_true, checkpoint, kill, main_host, move_clock,
   program_is_running, set_disk_fault, wait,
 }
-import ./scenes { alerts_since, downloaded, fill_disk, incidents_at, job_json, log_path, make_room, missing_at, send_log, skip_to, times_in, with_alerts, with_job }
+import ./scenes {
+  alerts_since, downloaded, fill_disk, incidents_at, job_json, log_in, log_path, make_room,
+  missing_at, send_log, skip_to, times_in, with_alerts, with_job,
+}
 
 fn health() -> Int { anonymous().get("/healthz").status() }
 
@@ -35,6 +38,28 @@ test "on a full disk, missed slots make the service unhealthy until it has caugh
       == ["03-01T14:00", "03-01T13:00", "03-01T12:00", "03-01T11:00", "03-01T10:00"]
     expect incidents_at(admin) == ["missed 10:00:00 null open"]
     expect alerts_since(since) == ["backup opened"]
+  })
+}
+
+test "on a full disk, a job that's behind can't be saved, but pruning and logging in still work"
+    with scenarios {
+  with_job("@hourly", (admin, db1) => {
+    for start in ["03-01T07:00:00", "03-01T08:00:00"] {
+      expect send_log(db1, start).status() == 201
+    }
+
+    fill_disk()
+    skip_to("03-01T14:35:00")
+    expect says_behind(admin.put("/jobs/backup", job_json("@hourly")))
+
+    skip_to("03-02T00:01:00")
+    expect health() == 503
+    expect downloaded(log_in("admin"), "03-01T07:00:00") == "410 pruned"
+
+    make_room()
+    wait(2m)
+    expect health() == 200 and missing_at(admin).size == 14
+    expect incidents_at(admin) == ["missed 10:00:00 null open"]
   })
 }
 

@@ -1,6 +1,9 @@
 import tasks
 import server/scenarios { TestClient, becomes_true, checkpoint, kill, move_clock, start, wait }
-import ./scenes { alerts_since, incidents_at, job_json, missing_at, open_incident, send_exit, send_log, set_clock, skip_to, with_alerts, with_job }
+import ./scenes {
+  alerts_since, incidents_at, job_json, missing_at, open_incident, send_exit, send_log, set_clock,
+  skip_to, with_alerts, with_job,
+}
 
 fn save(person: TestClient, paused: Bool = false, grace: Duration = 10m) -> Text {
   person.put("/jobs/backup", job_json("@hourly", paused: paused, grace: grace)).json_at("incident")

@@ -86,3 +86,31 @@ test "a job shows the run that started last, as the history does" with scenarios
     expect all.json_at("jobs.0.last_run") == last and all.json_at("jobs.1.last_run") == "null"
   })
 }
+
+test "a job has an hour's grace and isn't paused, unless it says otherwise" with scenarios {
+  with_server(() => {
+    form = `{"machine":"db1","cron":"@hourly","keep":{"days":2,"weeks":2,"months":2}}`
+    job = log_in("admin").put("/jobs/backup", form)
+    expect job.int_at("grace_seconds") == 3600 and job.json_at("paused") == "false"
+  })
+}
+
+test "a grace period, a count and a name are accepted up to their limits" with scenarios {
+  with_server(() => {
+    admin = log_in("admin")
+    for (seconds, status) in [(60, 201), (2_678_400, 200), (2_678_401, 400)] {
+      expect admin.put("/jobs/backup", job_json("@hourly", grace: 1s * seconds)).status() == status
+    }
+
+    // A Policy can't hold a count that's over the limit, so this form is written out.
+    for (days, status) in [(10_000, 200), (10_001, 400)] {
+      keep = json.object().put("days", days).put("weeks", 2).put("months", 2)
+      form = json.object().put("machine", "db1").put("cron", "@hourly").object("keep", keep)
+      expect admin.put("/jobs/backup", form.finish()).status() == status
+    }
+
+    for (name, status) in [("a".repeat(253), 201), ("a".repeat(254), 404), (".a", 404)] {
+      expect admin.put("/jobs/{name}", job_json("@hourly")).status() == status
+    }
+  })
+}

@@ -3,7 +3,10 @@ import server/access_test { Customer }
 import server/request_search
 import server/scenarios { anonymous }
 import server/two_worlds
-import ./scenes { add_key, add_person, job_json, log_in, log_path, run_path, send_log, with_job, with_key, with_server }
+import ./scenes {
+  add_key, add_person, job_json, log_in, log_path, run_path, send_log, with_job, with_key,
+  with_server,
+}
 
 // The team shares everything, so a "customer" here is one person with a job and its machine.
 fn set_up(name: Str, lists_machine: Bool) -> Customer {

@@ -8,7 +8,10 @@ import ./job { Definition, Job }
 import ./logs as log_routes
 import ./retention { Few, FiledLog, Policy, kept_by_model }
 import ./samples { definition_of, hour, only_days }
-import ./scenes { downloaded, job_json, kept_logs, log_path, missing_at, run_path, send_log, set_clock, skip_to, with_job }
+import ./scenes {
+  downloaded, incidents_at, job_json, kept_logs, log_path, missing_at, run_path, send_exit,
+  send_log, set_clock, skip_to, with_job,
+}
 import ./uploads
 
 test "at midnight, logs are pruned and their files freed, but their runs stay" with scenarios {
@@ -65,6 +68,34 @@ test "a job that stops keeps its logs, and a night that's missed is made up" wit
     move_clock(day * 20)
     start([])
     expect becomes_true(20s, () => kept_logs(admin) == ["03-01T08:00", "02-28T08:00"])
+  })
+}
+
+test "a paused job takes uploads and is pruned, but has no slots or incidents" with scenarios {
+  with_job("@hourly", (admin, db1) => {
+    expect admin.put("/jobs/backup", job_json("@hourly", paused: true)).status() == 200
+    skip_to("03-01T12:00:00")
+    expect send_exit(db1, "03-01T10:00:02", 1).json_at("slot") == "null"
+    expect send_exit(db1, "03-01T11:00:02", 1).status() == 201
+
+    skip_to("03-02T00:00:00")
+    expect kept_logs(admin) == ["03-01T11:00"]
+    expect downloaded(admin, "03-01T10:00:02") == "410 pruned"
+    expect missing_at(admin, "/missing").is_empty() and incidents_at(admin).is_empty()
+  })
+}
+
+test "a log that's under five minutes ahead at midnight is the newest" with scenarios {
+  with_job("@yearly", (admin, db1) => {
+    expect admin.put("/jobs/backup", job_json("@yearly", keep: only_days(1))).status() == 200
+    skip_to("03-01T23:59:00")
+    for start in ["03-01T23:00:00", "03-02T00:03:00"] {
+      expect send_log(db1, start).status() == 201
+    }
+
+    skip_to("03-02T00:00:00")
+    expect kept_logs(admin) == ["03-02T00:03"]
+    expect downloaded(admin, "03-01T23:00:00") == "410 pruned"
   })
 }
 

@@ -6,15 +6,15 @@ import server/scenarios { TestClient, checkpoint, kill, start, wait }
 import ./job { Definition, Job }
 import ./main
 import ./missing
-import ./samples { at }
+import ./samples { at, definition_of }
 import ./scenes {
-  add_key, admin_settings, alert_setting, incidents_at, job_json, log_in, missing_at, open_incident,
-  skip_to, with_key,
+  add_key, admin_settings, alert_setting, alerts_since, incidents_at, job_json, log_in, missing_at,
+  open_incident, skip_to, with_key,
 }
 import ./state { database }
 
 // Extensions are a job's memory of when its grace period was made longer.
-type Data = current | without_extensions | without_incidents
+type Data = current | without_extensions | without_incidents | without_either
 
 fn Data.setting(self) -> Text { "TEST_DATA={@name}" }
 
@@ -28,9 +28,17 @@ fn main_on_older_data() -> u8 {
 }
 
 fn make_older(wanted: Data) {
-  if wanted is :current { return }
   with saved_state.Store = saved_state_disk.open(database) {
-    if wanted is :without_incidents { forget_incidents() } else { forget_extensions() }
+    match wanted {
+      :current => {}
+      :without_extensions => forget_extensions()
+      :without_incidents => forget_incidents()
+      :without_either => {
+        forget_incidents()
+        allow_three_hours()
+        forget_extensions()
+      }
+    }
   }
 }
 
@@ -66,6 +74,13 @@ fn forget_incidents() {
       missing.check_slots(edit state, edit tx, name)
       state.watches.remove(name)
     }
+  })
+}
+
+// A route would open an incident as it saved this.
+fn allow_three_hours() {
+  database.change(rules.no_caller(), (state, tx) => {
+    _ = state.jobs.update("backup", job => job.redefine(definition_of("@hourly", 3h), tx.now))
   })
 }
 
@@ -154,5 +169,24 @@ test "each of those incidents makes one alert, even if the first start crashes" 
     expect incidents_at(admin) == ["missed 11:00:00 null open", "failed 11:20:00 2 open"]
     bodies = Set.of(since.outgoing_calls("POST").map(call => copy call.body))
     expect bodies.size == 2 and bodies.all(body => body.contains(`"event":"opened"`))
+  })
+}
+
+// This fails if the upgrades are made in another order.
+test "a slot that a longer grace period had left listed gets its incident and alert"
+    with scenarios {
+  with_admin(admin => {
+    _ = admin.put("/jobs/backup", job_json("@hourly", paused: true))
+    skip_to("03-01T11:30:00")
+    kill()
+    since = checkpoint()
+    for found in [Data.without_either, Data.current] {
+      start([found.setting(), alert_setting()])
+      wait(5s)
+      expect admin.get("/jobs/backup").int_at("grace_seconds") == 3 * 3600
+      expect missing_at(admin) == ["03-01T11:00", "03-01T10:00"]
+      expect incidents_at(admin) == ["missed 11:00:00 null open"]
+      expect alerts_since(since) == ["backup opened"] and since.outgoing_calls("POST").size == 1
+    }
   })
 }

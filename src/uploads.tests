@@ -43,6 +43,20 @@ test "a retry is harmless, and another log can't replace a run's" with scenarios
   })
 }
 
+test "a start is the same run in any time zone" with scenarios {
+  with_job("@hourly", (admin, db1) => {
+    runs_path = "/jobs/backup/runs"
+    first = db1.call_with_bytes("PUT", "{runs_path}/2026-03-01T11:00:02+01:00", "one")
+    expect first.status() == 201 and first.text_at("started_at") == "2026-03-01T10:00:02.000Z"
+    expect db1.call_with_bytes("PUT", "{runs_path}/2026-03-01T10:00:02Z", "one").status() == 200
+    other = db1.call_with_bytes("PUT", "{runs_path}/2026-03-01T05:00:02-05:00", "two")
+    expect other.status() == 409 and other.text_at("error") == "run_exists"
+
+    expect admin.get(runs_path).int_at("runs.size") == 1
+    expect admin.get("{runs_path}/2026-03-01T10:00:02Z/log").body == "one"
+  })
+}
+
 test "of two different logs that are sent at once for one start, one is saved" with scenarios {
   with_job("@hourly", (admin, db1) => {
     replies =

@@ -5,6 +5,7 @@ import itertools
 import os
 import re
 import socket
+import tempfile
 import unittest
 from pathlib import Path
 
@@ -13,6 +14,25 @@ from helpers.proxies import cut_reply, cut_request, forward, other_server, pass_
 from helpers.proxies import reset, reset_on_close
 from helpers.runs import WRAPPER, Run, limit_files, setUpModule, wait_for_file, with_date
 from helpers.runs import without_waits
+
+
+class Command(unittest.TestCase):
+    def test_a_job_reads_the_input_of_its_wrapper(self):
+        with tempfile.TemporaryFile() as lines:
+            lines.write(b"one\ntwo\n")
+            lines.seek(0)
+            self.assertEqual(Run(["cat"], stdin=lines).finish().stored, [(0, b"one\ntwo\n")])
+
+    def test_a_command_that_is_not_found_is_stored_as_a_failed_run(self):
+        run = Run(["no-such-command"]).finish()
+        [(status, log)] = run.stored
+        self.assertEqual((run.status, status), (127, 127))
+        self.assertIn(b"not found", log)
+
+    def test_without_a_command_the_usage_is_printed(self):
+        run = Run([]).finish()
+        self.assertEqual((run.status, run.stored), (2, []))
+        self.assertEqual(run.printed, b"usage: archive-run JOB COMMAND [ARGUMENT...]\n")
 
 
 class WholeOutput(unittest.TestCase):
@@ -55,6 +75,11 @@ class StoredOrPrinted(unittest.TestCase):
                 run = Run("echo precious; exit 3", ARCHIVE_URL=url).finish()
                 self.assertTrue(run.printed.endswith(b"\nprecious\n"), run.printed)
                 self.assertEqual(run.status, 3)
+
+    def test_without_its_key_file_a_job_still_runs_and_has_its_log_printed(self):
+        run = Run("echo hi; exit 3", ARCHIVE_KEY_FILE="nowhere").finish()
+        self.assertTrue(run.printed.endswith(b"\nhi\n"), run.printed)
+        self.assertEqual((run.status, run.stored), (3, []))
 
     def test_a_repeat_of_an_upload_counts_as_stored(self):
         # The job uploads its own run first, as if the reply to an earlier try had been lost.

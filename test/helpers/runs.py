@@ -28,9 +28,12 @@ def setUpModule():
 
 
 class Run:
-    """Starts a shell script under the wrapper, as a new job with a process group of its own."""
+    """Starts a shell script under the wrapper, as a new job with a process group of its own.
 
-    def __init__(self, script, prepare=None, wrapper=WRAPPER, **settings):
+    A list of words in place of the script is a command, which is run with no shell.
+    """
+
+    def __init__(self, script, prepare=None, wrapper=WRAPPER, stdin=subprocess.DEVNULL, **settings):
         self.job = f"job{next(job_numbers)}"
         keep = {"days": 7, "weeks": 4, "months": 12}
         call("PUT", f"/jobs/{self.job}", {"machine": "db1", "cron": "* * * * *", "keep": keep})
@@ -44,10 +47,11 @@ class Run:
             "ARCHIVE_KEY_FILE": "key",
             **settings,
         }
+        command = script if isinstance(script, list) else ["sh", "-c", script]
         self.process = subprocess.Popen(
-            [wrapper, self.job, "sh", "-c", script],
+            [wrapper, self.job, *command],
             env=self.settings,
-            stdin=subprocess.DEVNULL,
+            stdin=stdin,
             stdout=subprocess.PIPE,
             stderr=subprocess.STDOUT,
             start_new_session=True,
