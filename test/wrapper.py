@@ -12,8 +12,8 @@ from pathlib import Path
 from helpers.archive import add_key, call
 from helpers.proxies import cut_reply, cut_request, forward, other_server, pass_on, proxy, refuse
 from helpers.proxies import reset, reset_on_close
-from helpers.runs import WRAPPER, Run, limit_files, setUpModule, wait_for_file, with_date
-from helpers.runs import without_waits
+from helpers.runs import WRAPPER, Run, limit_files, setUpModule, wait_for_file, with_command
+from helpers.runs import with_date, without_waits
 
 
 class Command(unittest.TestCase):
@@ -28,6 +28,14 @@ class Command(unittest.TestCase):
         [(status, log)] = run.stored
         self.assertEqual((run.status, status), (127, 127))
         self.assertIn(b"not found", log)
+
+    def test_a_command_may_have_the_name_of_one_of_the_wrappers_functions(self):
+        names = re.findall(r"(?m)^(\w+)\(\)", WRAPPER.read_text())
+        self.assertIn("upload", names)
+        for name in names:
+            with self.subTest(name):
+                run = Run([name], PATH=with_command(name, "echo mine")).finish()
+                self.assertEqual((run.stored, run.printed), ([(0, b"mine\n")], b""))
 
     def test_without_a_command_the_usage_is_printed(self):
         run = Run([]).finish()
