@@ -1,8 +1,8 @@
 // A job's outcomes are its runs and the slots that are listed as missing. They go by the run's
 // start or the slot's time, and a run wins a tie.
+import ./clock_lead { max_clock_lead, promised_lead }
 import ./job { Job }
 import ./state { State }
-import ./uploads { max_clock_lead }
 
 // `since` is a missed slot, which has no exit code, or the start of a run that failed.
 pub data Failure { since: Moment, exit_code: Int? }
@@ -26,16 +26,16 @@ pub fn Cutoff.counts(self, failure: Failure) -> Bool {
 // Whether the job has a run from `time` on, other than one that's over five minutes ahead.
 pub spec fn has_run_from(state: State, name: Str, time: Moment, now: Moment) -> Bool {
   any start: Moment {
-    time <= start <= now + 5m and state.runs.row((name, start)) is not none
+    time <= start <= now + promised_lead() and state.runs.row((name, start)) is not none
   }
 }
 
 // The exit code of the job's last run, if it started at this time. A run with none counts as 0.
 spec fn last_exit_code(state: State, name: Str, start: Moment, now: Moment) -> Int? {
   run = try state.runs.row((name, start))
-  if start > now + 5m { return none }
+  if start > now + promised_lead() { return none }
   if any later: Moment {
-    start < later <= now + 5m and state.runs.row((name, later)) is not none
+    start < later <= now + promised_lead() and state.runs.row((name, later)) is not none
   } {
     return none
   }
@@ -89,7 +89,9 @@ pub spec fn lacks_incident(state: State, name: Str, now: Moment) -> Bool {
 // the clock was ahead, it would otherwise hide every real outcome until its start really came.
 pub fn last_run(state: State, name: Str, now: Moment) -> Outcome? {
   claim match result {
-    none => every start: Moment { start > now + 5m or state.runs.row((name, start)) is none }
+    none => every start: Moment {
+      start > now + promised_lead() or state.runs.row((name, start)) is none
+    }
     some(:success(start)) => last_exit_code(state, name, start, now) == some(0)
     some(:failure(failure)) => failure.exit_code is not none and stands(state, name, failure, now)
   }
@@ -181,8 +183,8 @@ pub fn health(state: State, name: Str, job: Job, cutoff: Cutoff, now: Moment) ->
 fn next_run_counts_at(state: State, name: Str, now: Moment) -> Moment? {
   claim if result is some(time) { time > now }
   claim every start: Moment {
-    if start > now + 5m and state.runs.row((name, start)) is not none {
-      result is some(time) and time + 5m <= start
+    if start > now + promised_lead() and state.runs.row((name, start)) is not none {
+      result is some(time) and time + promised_lead() <= start
     }
   }
 

@@ -3,9 +3,9 @@
 import server/http
 import server/jobs
 import server/saved_state { Tx }
+import ./clock_lead { max_clock_lead, promised_lead }
 import ./retention { FiledLog }
 import ./state { database, RunKey, State }
-import ./uploads { max_clock_lead }
 
 // Freeing a file edits about five rows, and a change should edit fewer than 10,000.
 const removals_per_change = 1000
@@ -163,7 +163,9 @@ fn newest_first(state: State, name: Str, now: Moment) -> List<FiledLog> {
   for row in state.logs.all().under(name).through((name, now + max_clock_lead)).reversed() {
     invariant every key: RunKey {
       if _rest.rows_left().get(key) is not none {
-        key.0 == name and key.1 <= now + 5m and every log in logs { key.1 < log.started_at }
+        key.0 == name
+          and key.1 <= now + promised_lead()
+          and every log in logs { key.1 < log.started_at }
       }
     }
 

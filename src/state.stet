@@ -11,6 +11,7 @@ import error
 import server/attachments
 import server/saved_state { Tx }
 import server/store
+import ./clock_lead { promised_lead }
 import ./job { Job }
 import ./outcomes { Cutoff, Failure }
 import ./people

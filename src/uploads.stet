@@ -5,6 +5,7 @@ import server/attachments
 import server/http { Request, SignedIn }
 import server/rules
 import server/verbs { Verbs }
+import ./clock_lead { max_clock_lead, promised_lead }
 import ./incidents
 import ./job { Name }
 import ./runs
@@ -14,10 +15,6 @@ const max_log_bytes = 256 << 20
 
 // Each job has this much room for its logs.
 pub const quota = attachments.Options { max_bytes_per_owner: 64 << 30 }
-
-// How far a machine's clock may be ahead. Without a limit, one run from next year would fill a slot
-// that hasn't come, and pass for the job's newest until then.
-pub const max_clock_lead = 5m
 
 pub fn add_routes(edit router: http.Router<Text>) {
   options = http.Options {
@@ -72,7 +69,7 @@ fn upload(
 // Another machine's job gets 404, as if it didn't exist.
 fn check_upload(state: State, name: Str, machine: Text?, started_at: Moment, now: Moment) {
   claim if state.jobs.row(name) is some(job) and machine == some(job.definition.machine) {
-    succeeds == (0 <= started_at.micros() <= now.micros() + 300_000_000)
+    succeeds == (0 <= started_at.micros() <= now.micros() + promised_lead().micros())
   } else {
     fails refusal and identical(refusal, error.not_found())
   }

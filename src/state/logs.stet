@@ -81,7 +81,7 @@ spec fn pruning_leaves_a_newer_log(before: State, after: State, now: Moment) -> 
         and after.logs.row(key) is none
         and after.deleted_logs.row(key) is none {
       any newer: Moment {
-        key.1 < newer <= now + 5m and after.logs.row((key.0, newer)) is not none
+        key.1 < newer <= now + promised_lead() and after.logs.row((key.0, newer)) is not none
       }
     }
   }
@@ -103,10 +103,11 @@ spec fn deletion_changes_nothing_else(before: State, after: State) -> Bool {
 pub spec fn State.should_keep(self, key: RunKey, now: Moment) -> Bool {
   @jobs.row(key.0) is some(job)
     and @logs.row(key) is some(log)
-    and (key.1 > now + 5m or job.definition.keep.should_keep(@logs_of(key.0, now), FiledLog {
-      started_at: key.1,
-      filed_at: log.filed_at,
-    }))
+    and (key.1 > now + promised_lead()
+      or job.definition.keep.should_keep(@logs_of(key.0, now), FiledLog {
+        started_at: key.1,
+        filed_at: log.filed_at,
+      }))
 }
 
 // The logs that retention chooses among.
@@ -119,12 +120,12 @@ pub spec fn State.logs_of(self, name: Str, now: Moment) -> [FiledLog] {
   }
 
   @logs.entries()
-    .filter(((key, _)) => key.0 == name and key.1 <= now + 5m)
+    .filter(((key, _)) => key.0 == name and key.1 <= now + promised_lead())
     .map(((key, log)) => FiledLog { started_at: key.1, filed_at: log.filed_at })
 }
 
 pub spec fn State.has_log(self, name: Str, log: FiledLog, now: Moment) -> Bool {
-  log.started_at <= now + 5m
+  log.started_at <= now + promised_lead()
     and @logs.row((name, log.started_at)) is some(row)
     and row.filed_at == log.filed_at
 }
