@@ -17,70 +17,6 @@ pub fn add_reviews(edit router: http.Router<Text>) {
   router.background(() => while tasks.sleep(2s) is :woke { notice_set_back() })
 }
 
-// A job in data from before incidents has no watch. It gets one in the same change as its incident,
-// so a start that's cut short goes on where it stopped.
-pub fn watch_older_jobs() {
-  for names in unwatched_jobs(database.state()).chunks(jobs_per_change) {
-    database.change(rules.no_caller(), (state, tx) => {
-      tx.allow_when_full()
-      spec before = state
-      for name in names {
-        invariant identical(state.jobs, before.jobs)
-          and identical(state.runs, before.runs)
-          and identical(state.slots, before.slots)
-        invariant every other: Text {
-          if before.watches.row(other) is not none {
-            state.watches.row(other) == before.watches.row(other)
-          } else {
-            state.watch(other).cutoff() == Watch {}.cutoff() or tx.now < Moment.epoch()
-          }
-        }
-
-        invariant every key: IncidentKey {
-          if before.incidents.row(key) is none and state.incidents.row(key) is some(incident) {
-            before.watches.row(key.0) is none
-              and outcomes.stands(before, key.0, incident.failure, tx.now)
-          }
-        }
-
-        watch_older_job(edit state, edit tx, name)
-      }
-    })
-  }
-}
-
-fn unwatched_jobs(state: State) -> List<Text> {
-  state.jobs.all().keys().filter(name => not state.watches.has(name))
-}
-
-fn watch_older_job(edit state: State, edit tx: Tx, name: Str) {
-  claim if (old state).watches.row(name) is not none {
-    identical(state, old state)
-  } else {
-    state.watch(name).cutoff() == Watch {}.cutoff() or tx.now < Moment.epoch()
-  }
-
-  claim every other: Text {
-    other == name or state.watches.row(other) == (old state).watches.row(other)
-  }
-
-  claim every key: IncidentKey {
-    state.incidents.row(key) == (old state).incidents.row(key)
-      or (key.0 == name
-        and state.incidents.row(key) is some(incident)
-        and outcomes.stands(old state, name, incident.failure, tx.now))
-  }
-
-  job = state.jobs.get(name) else panic("a job is never removed")
-  if state.watches.has(name) { return }
-  latest = outcomes.latest(state, name, job, tx.now)
-  if latest is some(:failure(failure)) and not job.definition.is_paused {
-    open(edit state, edit tx, name, failure)
-  }
-
-  review(edit state, edit tx, name)
-}
-
 // Nothing falls due when the clock is set back, so this has to look for that.
 fn notice_set_back() {
   if reviewed_after(database.state(), Clock.now()).is_empty() { return }
@@ -171,7 +107,8 @@ fn resume(edit state: State, name: Str, now: Moment) {
   state.watches.put(name, Watch { ..state.watch(name), counts_after: now, runs_count_after })
 }
 
-fn open(edit state: State, edit tx: Tx, name: Str, failure: Failure) {
+// The job mustn't have an open incident.
+pub fn open(edit state: State, edit tx: Tx, name: Str, failure: Failure) {
   id = tx.new_id()
   incident = Incident { opened_at: tx.now, failure, closing: none }
   state.incidents.insert((name, id), incident)

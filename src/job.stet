@@ -1,4 +1,6 @@
 // A job: what the team has said about it, and the slots that follow from that.
+part upgrades/job
+
 import server/store
 import ./cron { Cron }
 import ./retention { Policy }
@@ -86,21 +88,6 @@ pub fn Job.redefine(edit self, definition: Definition, now: Moment) {
   if definition.is_paused { @schedule.stop(now) } else { @schedule.follow(definition.cron, now) }
   @definition = definition
   @checked_through = min(@checked_through, now)
-}
-
-// For a job that was saved without its extensions. If it has checked a slot whose grace period
-// isn't over, that was made longer since, unless the slot hasn't come and so the clock was ahead.
-pub fn Job.infer_extension(edit self, now: Moment) {
-  claim identical(self, Job { ..old self, extensions: @extensions })
-  claim every slot: Moment {
-    if (old self).is_past_grace(slot, now) or slot <= @checked_through <= now {
-      @is_past_grace(slot, now)
-    }
-  }
-
-  if @checked_through <= now < @checked_through + @grace() {
-    @extensions.push(Extension { at: now, earlier_grace: now - @checked_through })
-  }
 }
 
 pub fn Job.grace(self) -> Duration {

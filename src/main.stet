@@ -25,6 +25,7 @@ import ./people
 import ./pruning
 import ./runs
 import ./state { database }
+import ./upgrades
 import ./uploads
 
 claim never uses uploads.record_run except [uploads.upload]
@@ -71,9 +72,11 @@ pub fn main() {
   store_options = saved_state.Options { files: uploads.quota }
   with saved_state.Store = saved_state_disk.open(database, store_options) {
     people.add_admin()
-    missing.upgrade_jobs()
+
+    // Alerts come first, so that the incidents which an upgrade opens have theirs.
     alerts.set_enabled(receiver is not none)
-    incidents.watch_older_jobs()
+    upgrades.run()
+
     cores.each(config.core_count(port), _ => {
       with Http = client.new_pool() {
         http.serve(

@@ -2,7 +2,6 @@
 import json { Json }
 import server/http { Request, SignedIn }
 import server/jobs
-import server/rules
 import server/saved_state { Tx }
 import server/verbs { Verbs }
 import ./backlog
@@ -23,19 +22,6 @@ pub fn add_routes(edit router: http.Router<Text>) {
 fn check_job(edit state: State, edit tx: Tx, name: Str) {
   check_slots(edit state, edit tx, name)
   incidents.review(edit state, edit tx, name)
-}
-
-// Runs once on older data, so that the slots which a longer grace period had left listed still are.
-pub fn upgrade_jobs() {
-  if database.state().has_extensions { return }
-  database.change(rules.no_caller(), (state, tx) => {
-    tx.allow_when_full()
-    for name in state.jobs.all().keys() {
-      _ = state.jobs.update(name, job => job.infer_extension(tx.now))
-    }
-
-    state.has_extensions = true
-  })
 }
 
 pub fn check_slots(edit state: State, edit tx: Tx, name: Str) {

@@ -32,7 +32,7 @@ pub type State {
   pub alerts: store.Table<AlertKey, Text, store.OnDisk> = store.Table(),
   // Whether the service was last started with ALERT_URL.
   pub makes_alerts: Bool = false,
-  // This is false in data from before jobs remembered when their grace periods were made longer.
+  // Only upgrades.stet uses this, to remember that `infer_extensions` has run.
   pub has_extensions: Bool = false,
 }
 
