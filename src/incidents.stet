@@ -6,6 +6,7 @@ import server/jobs
 import server/rules
 import server/saved_state { Tx }
 import ./alerts
+import ./cutoff { Cutoff }
 import ./outcomes { Failure }
 import ./state { Closer, Closing, database, Incident, IncidentKey, State, Watch }
 
@@ -50,7 +51,7 @@ pub fn review(edit state: State, edit tx: Tx, name: Str) {
   if job.definition.is_paused {
     close(edit state, edit tx, name, :pause)
   } else if watch.incident is none {
-    match outcomes.health(state, name, job, watch.cutoff(), tx.now) {
+    match outcomes.health(state, name, job, watch.cutoff, tx.now) {
       :broken(failure) => open(edit state, edit tx, name, failure)
       :fine_until(time) => next_review = time
     }
@@ -59,28 +60,31 @@ pub fn review(edit state: State, edit tx: Tx, name: Str) {
   state.watches.put(name, Watch { ..state.watch(name), reviewed_at: tx.now, next_review })
 }
 
-// If the clock has been set back, the failures that count are the new ones from here on. So an old
-// one doesn't count again because the success after it now lies ahead, and a job that was resumed
-// at a time that now lies ahead doesn't wait for that. Call this before recording a run, so that
-// the run is new.
-pub fn follow_clock(edit state: State, name: Str, now: Moment) {
-  var watch = state.watch(name)
+// Does nothing unless the clock has been set back since the job's last review.
+fn follow_clock(edit state: State, name: Str, now: Moment) {
+  watch = state.watch(name)
   if watch.reviewed_at <= now { return }
   job = state.jobs.get(name) else panic("a job that's watched is there")
-  if watch.counts_after > now {
-    watch = Watch { ..watch, counts_after: Watch {}.counts_after, runs_count_after: none }
-  }
-
-  if outcomes.latest(state, name, job, now) is some(latest) {
-    watch.counts_after = max(watch.counts_after, latest.time())
-    watch.runs_count_after = watch.runs_count_after.map(time => max(time, latest.time()))
-  }
-
-  state.watches.put(name, Watch { ..watch, reviewed_at: now, next_review: now })
+  cutoff = watch.cutoff.after_set_back(now, outcomes.latest(state, name, job, now))
+  state.watches.put(name, Watch { ..watch, cutoff, reviewed_at: now, next_review: now })
 }
 
-// Reviews a job that has a new run.
-pub fn review_run(edit state: State, edit tx: Tx, name: Str, started_at: Moment) {
+// Has `record` add a run, and reviews the job if it returns that the run is new.
+pub inline fn review_upload<E>(
+  edit state: State,
+  edit tx: Tx,
+  name: Str,
+  started_at: Moment,
+  record: fn(edit State) -> Bool fails E,
+) -> Bool {
+  // This comes first, or the run would pass for one from before the clock was set back.
+  follow_clock(edit state, name, tx.now)
+  is_new = record(edit state)
+  if is_new { review_run(edit state, edit tx, name, started_at) }
+  is_new
+}
+
+fn review_run(edit state: State, edit tx: Tx, name: Str, started_at: Moment) {
   job = state.jobs.get(name) else panic("a run has a job")
   if outcomes.latest(state, name, job, tx.now) == some(:success(started_at)) {
     close(edit state, edit tx, name, :run)
@@ -96,15 +100,9 @@ pub fn review_definition(edit state: State, edit tx: Tx, name: Str, was_paused: 
   review(edit state, edit tx, name)
 }
 
-// The wrapper rounds a start down to the second, so a new run counts from the beginning of this
-// one. A run that's already here doesn't count, even if its machine's clock is ahead.
 fn resume(edit state: State, name: Str, now: Moment) {
-  var runs_count_after = now.round_down(1s) - 1us
-  if outcomes.last_run(state, name, now) is some(run) {
-    runs_count_after = max(runs_count_after, run.time())
-  }
-
-  state.watches.put(name, Watch { ..state.watch(name), counts_after: now, runs_count_after })
+  cutoff = Cutoff.at_resume(now, outcomes.last_run(state, name, now))
+  state.watches.put(name, Watch { ..state.watch(name), cutoff })
 }
 
 // The job mustn't have an open incident.

@@ -1,6 +1,7 @@
 // A job's outcomes are its runs and the slots that are listed as missing. They go by the run's
 // start or the slot's time, and a run wins a tie.
 import ./clock_lead { max_clock_lead, promised_lead }
+import ./cutoff { Cutoff }
 import ./job { Job }
 import ./state { State }
 
@@ -14,13 +15,6 @@ pub fn Outcome.time(self) -> Moment {
     :success(started_at) => started_at
     :failure(failure) => failure.since
   }
-}
-
-// Only a slot or a run that's later than this can open an incident.
-pub data Cutoff { slots: Moment, runs: Moment }
-
-pub fn Cutoff.counts(self, failure: Failure) -> Bool {
-  failure.since > if failure.exit_code is none { @slots } else { @runs }
 }
 
 // Whether the job has a run from `time` on, other than one that's over five minutes ahead.
@@ -82,7 +76,7 @@ pub spec fn lacks_incident(state: State, name: Str, now: Moment) -> Bool {
   state.jobs.row(name) is some(job)
     and not job.definition.is_paused
     and state.watch(name).incident is none
-    and is_broken(state, name, state.watch(name).cutoff(), now)
+    and is_broken(state, name, state.watch(name).cutoff, now)
 }
 
 // A run that would be refused now as in the future isn't an outcome yet. If it was accepted while

@@ -6,14 +6,16 @@
 // every change, including some that would read too many rows to check. `skips_proof` is only true
 // in the tests that break a rule on purpose.
 part state/jobs, state/runs, state/slots, state/logs, state/incidents, state/alerts
+part upgrades/watch
 
 import error
 import server/attachments
 import server/saved_state { Tx }
 import server/store
 import ./clock_lead { promised_lead }
+import ./cutoff { Cutoff }
 import ./job { Job }
-import ./outcomes { Cutoff, Failure }
+import ./outcomes { Failure }
 import ./people
 import ./retention { FiledLog }
 

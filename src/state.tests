@@ -199,3 +199,19 @@ test "a job's oldest alert goes first" {
   expect broken_rule(state => state.alerts.remove(each<AlertKey>(("a", "1", 1), ("a", "2", 0))))
     .contains("oldest alert")
 }
+
+test "an older watch's runs count from where its slots do, unless it had a time for them" {
+  (saved, runs) = each<(Moment?, Moment)>((none, hour(2)), (hour(1), hour(1)))
+  older = WatchV1 {
+    incident: "1",
+    counts_after: hour(2),
+    runs_count_after: saved,
+    reviewed_at: hour(3),
+    next_review: hour(4),
+  }
+
+  cutoff = Cutoff { slots: hour(2), runs }
+  expect Watch.upgrade(older)
+    == Watch { incident: "1", cutoff, reviewed_at: hour(3), next_review: hour(4) }
+  expect Watch.upgrade(WatchV1 {}) == Watch {}
+}

@@ -1,9 +1,10 @@
 // Brings the data of older releases up to date, so that no other module has to know about it.
 import server/rules
 import server/saved_state { Tx }
+import ./cutoff { Cutoff }
 import ./incidents
 import ./outcomes
-import ./state { database, IncidentKey, State, Watch }
+import ./state { database, IncidentKey, State }
 
 // A change should be small, so many jobs are handled in several.
 const jobs_per_change = 200
@@ -44,7 +45,7 @@ fn watch_older_jobs() {
           if before.watches.row(other) is not none {
             state.watches.row(other) == before.watches.row(other)
           } else {
-            state.watch(other).cutoff() == Watch {}.cutoff() or tx.now < Moment.epoch()
+            state.watch(other).cutoff == Cutoff {} or tx.now < Moment.epoch()
           }
         }
 
@@ -69,7 +70,7 @@ fn watch_older_job(edit state: State, edit tx: Tx, name: Str) {
   claim if (old state).watches.row(name) is not none {
     identical(state, old state)
   } else {
-    state.watch(name).cutoff() == Watch {}.cutoff() or tx.now < Moment.epoch()
+    state.watch(name).cutoff == Cutoff {} or tx.now < Moment.epoch()
   }
 
   claim every other: Text {

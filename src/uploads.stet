@@ -58,9 +58,11 @@ fn upload(
       copy name
     },
     (state, tx, file) => {
-      incidents.follow_clock(edit state, name, tx.now)
-      is_new = record_run(edit state, name, started_at, outcome.exit_code, file, tx.now)
-      if is_new { incidents.review_run(edit state, edit tx, name, started_at) }
+      now = tx.now
+      is_new = incidents.review_upload(edit state, edit tx, name, started_at, edited => {
+        record_run(edit edited, name, started_at, outcome.exit_code, file, now)
+      })
+
       http.json_of(if is_new { 201 } else { 200 }, runs.find(state, name, started_at))
     },
   )

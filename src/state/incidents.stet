@@ -28,17 +28,10 @@ pub IncidentIndexes is store.Indexes<IncidentKey, Incident> {
 pub data Watch {
   // The id of the one that's open.
   incident: Text? = none,
-  // Only a later failure opens one. At first, this is before any run can start.
-  counts_after: Moment = Moment.epoch() - 1ms,
-  // Once the job has been resumed, a run goes by this instead.
-  runs_count_after: Moment? = none,
+  cutoff: Cutoff = Cutoff {},
   reviewed_at: Moment = Moment.epoch(),
   // When it has to be reviewed again, even if nothing has changed.
   next_review: Moment? = none,
-}
-
-pub fn Watch.cutoff(self) -> Cutoff {
-  Cutoff { slots: @counts_after, runs: @runs_count_after else @counts_after }
 }
 
 pub data WatchIndexes { reviewed_at: store.Index<Moment>, reviews: store.Due }
@@ -112,7 +105,7 @@ spec fn only_standing_failures_open(before: State, after: State, now: Moment) ->
     if before.incidents.row(key) is none and after.incidents.row(key) is some(incident) {
       outcomes.stands(after, key.0, incident.failure, now)
         and (before.watches.row(key.0) is none
-          or after.watch(key.0).cutoff().counts(incident.failure))
+          or after.watch(key.0).cutoff.counts(incident.failure))
     }
   }
 }
@@ -155,14 +148,14 @@ spec fn recovery_closes(before: State, after: State, now: Moment) -> Bool {
 // second or later, and after every run that the job already had.
 spec fn only_resume_or_set_back_moves_cutoff(before: State, after: State, now: Moment) -> Bool {
   every name: Text {
-    (old_watch, cutoff) = (before.watch(name), after.watch(name).cutoff())
+    (old_watch, cutoff) = (before.watch(name), after.watch(name).cutoff)
     if before.is_paused(name) and not after.is_paused(name) {
       cutoff.slots == now and every start: Moment {
         (start > cutoff.runs)
           == (start >= now.round_down(1s) and not outcomes.has_run_from(before, name, start, now))
       }
     } else {
-      cutoff == old_watch.cutoff() or old_watch.reviewed_at > now
+      cutoff == old_watch.cutoff or old_watch.reviewed_at > now
     }
   }
 }
