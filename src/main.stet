@@ -30,7 +30,7 @@ import ./uploads
 
 claim never uses uploads.record_run except [uploads.upload]
 
-fn add_routes(edit router: http.Router<Text>, receiver: web.Site?) {
+fn add_to_router(edit router: http.Router<Text>, receiver: web.Site?) {
   // A stranger can only log in, or ask whether the service is up.
   claim before http.Router.adds(_, route, _) {
     route.entry is :credential | :staff
@@ -38,6 +38,11 @@ fn add_routes(edit router: http.Router<Text>, receiver: web.Site?) {
       or route.text == "GET /healthz"
   }
 
+  add_routes(edit router)
+  add_background_work(edit router, receiver)
+}
+
+fn add_routes(edit router: http.Router<Text>) {
   people.add_routes(edit router)
   machines.add_routes(edit router)
   jobs.add_routes(edit router)
@@ -46,10 +51,14 @@ fn add_routes(edit router: http.Router<Text>, receiver: web.Site?) {
   logs.add_routes(edit router)
   missing.add_routes(edit router)
   incident_lists.add_routes(edit router)
+  router.health("/healthz", backlog.is_healthy)
+}
+
+fn add_background_work(edit router: http.Router<Text>, receiver: web.Site?) {
+  missing.add_checks(edit router)
   incidents.add_reviews(edit router)
   if receiver is some(site) { alerts.add_sending(edit router, site) }
   pruning.add_nightly_work(edit router)
-  router.health("/healthz", backlog.is_healthy)
 }
 
 fn sign_in(request: http.SignInRequest) -> auth.SignIn<Text> {
@@ -85,7 +94,7 @@ pub fn main() {
           http_config,
           sign_in,
           http.coded_errors,
-          router => add_routes(edit router, receiver),
+          router => add_to_router(edit router, receiver),
           store: database.upkeep(),
           order: compression.Gzipped(),
         )

@@ -16,6 +16,9 @@ const slots_per_change = 500
 pub fn add_routes(edit router: http.Router<Text>) {
   router.read("GET /missing", list_all)
   router.read("GET /jobs/:name/missing", list_for_job)
+}
+
+pub fn add_checks(edit router: http.Router<Text>) {
   router.background(() => jobs.when_due(database, s => s.jobs.times(it => it.checks), check_job))
 }
 

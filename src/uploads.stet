@@ -27,7 +27,7 @@ pub fn add_routes(edit router: http.Router<Text>) {
   router.with(options, group => group.write_stream("PUT /jobs/:name/runs/:started_at", upload))
 }
 
-data Outcome is http.Query { exit_code: Int? }
+data UploadQuery is http.Query { exit_code: Int? }
 
 fn upload(
   caller: SignedIn<Text>,
@@ -35,7 +35,7 @@ fn upload(
   request: Request,
   name: Name,
   started_at: Moment,
-  outcome: Outcome,
+  query: UploadQuery,
 ) {
   // A run is only recorded once it has passed the check, for the machine whose key the caller has.
   claim before record_run(_, job, start, _, _, _) {
@@ -60,7 +60,7 @@ fn upload(
     (state, tx, file) => {
       now = tx.now
       is_new = incidents.review_upload(edit state, edit tx, name, started_at, edited => {
-        record_run(edit edited, name, started_at, outcome.exit_code, file, now)
+        record_run(edit edited, name, started_at, query.exit_code, file, now)
       })
 
       http.json_of(if is_new { 201 } else { 200 }, runs.find(state, name, started_at))
