@@ -1,6 +1,7 @@
 // The routes that list incidents, and how one is shown.
 import json { Json }
 import server/http { Request, SignedIn }
+import server/store
 import server/verbs { Verbs }
 import ./backlog
 import ./job { Name }
@@ -45,19 +46,8 @@ IncidentPage is Json { writes_null = true }
 
 data Filter is http.Query { open: Bool = false }
 
-// Both lists have the most recently opened first.
 fn list_all(_: SignedIn<Text>, request: Request, filter: Filter, paging: Paging) -> IncidentPage {
-  backlog.expect_caught_up(none)
-  database.read(request, state => {
-    rows = if filter.open {
-      state.incidents.all_by(it => it.open_by_id)
-    } else {
-      state.incidents.all_by(it => it.by_id)
-    }
-
-    page = rows.reversed().page(paging.cursor, paging.limit, (key, row) => view(key, row))
-    IncidentPage { incidents: page.items, next: page.next }
-  })
+  list(request, none, filter, paging)
 }
 
 fn list_for_job(
@@ -67,17 +57,29 @@ fn list_for_job(
   filter: Filter,
   paging: Paging,
 ) -> IncidentPage {
-  backlog.expect_caught_up(name)
-  database.read(request, state => {
-    _ = state.job(name)
-    page = if filter.open {
-      rows = state.incidents.all_with_key(it => it.open_by_job, name)
-      rows.reversed().page(paging.cursor, paging.limit, (key, row) => view(key, row))
-    } else {
-      rows = state.incidents.all().under(name)
-      rows.reversed().page(paging.cursor, paging.limit, (key, row) => view(key, row))
-    }
+  list(request, name, filter, paging)
+}
 
-    IncidentPage { incidents: page.items, next: page.next }
+// Lists this job's incidents, or given none, every job's.
+fn list(request: Request, only: Str?, filter: Filter, paging: Paging) -> IncidentPage {
+  backlog.expect_caught_up(only)
+  database.read(request, state => {
+    if only is some(name) { _ = state.job(name) }
+    incidents = state.incidents
+    match (only, filter.open) {
+      (none, false) => latest_first(incidents.all_by(it => it.by_id), paging)
+      (none, true) => latest_first(incidents.all_by(it => it.open_by_id), paging)
+      (some(name), false) => latest_first(incidents.all().under(name), paging)
+      (some(name), true) => latest_first(incidents.all_with_key(it => it.open_by_job, name), paging)
+    }
   })
+}
+
+// The rows are in the order that they opened.
+fn latest_first<O: store.Order<IncidentKey, Incident, store.OnDisk>>(
+  take rows: store.Iter<IncidentKey, Incident, store.OnDisk, O>,
+  paging: Paging,
+) -> IncidentPage {
+  page = rows.reversed().page(paging.cursor, paging.limit, (key, row) => view(key, row))
+  IncidentPage { incidents: page.items, next: page.next }
 }

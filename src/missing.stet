@@ -3,12 +3,13 @@ import json { Json }
 import server/http { Request, SignedIn }
 import server/jobs
 import server/saved_state { Tx }
+import server/store
 import server/verbs { Verbs }
 import ./backlog
 import ./incidents
 import ./job { Job, Name }
 import ./paging { Paging }
-import ./state { database, SlotKey, State }
+import ./state { database, Slot, SlotKey, State }
 
 // Other writers wait for a change, so a backlog after an outage is checked in several.
 const slots_per_change = 500
@@ -107,15 +108,8 @@ MissingPage is Json { writes_null = true }
 
 data Window is http.Query { since: Moment = Moment.epoch() }
 
-// Both lists have the latest slot first.
 fn list_all(_: SignedIn<Text>, request: Request, window: Window, paging: Paging) -> MissingPage {
-  backlog.expect_caught_up(none)
-  now = Clock.now()
-  database.read(request, state => {
-    slots = state.slots.all_by(it => it.missing_by_time).from(window.since).through(now).reversed()
-    page = slots.page(paging.cursor, paging.limit, (key, _) => report(state, key, now))
-    MissingPage { missing: page.items, next: page.next }
-  })
+  list(request, none, window.since, paging)
 }
 
 fn list_for_job(
@@ -125,17 +119,31 @@ fn list_for_job(
   window: Window,
   paging: Paging,
 ) -> MissingPage {
-  backlog.expect_caught_up(name)
+  list(request, name, window.since, paging)
+}
+
+// Lists this job's missing slots, or given none, every job's.
+fn list(request: Request, only: Str?, since: Moment, paging: Paging) -> MissingPage {
+  backlog.expect_caught_up(only)
   now = Clock.now()
   database.read(request, state => {
-    _ = state.job(name)
-    slots = state.slots
-      .all_by(it => it.missing_by_job)
-      .under(name)
-      .from((name, window.since))
-      .through((name, now))
-      .reversed()
-    page = slots.page(paging.cursor, paging.limit, (key, _) => report(state, key, now))
-    MissingPage { missing: page.items, next: page.next }
+    if only is some(name) {
+      _ = state.job(name)
+      rows = state.slots.all_by(it => it.missing_by_job).under(name)
+      latest_first(state, rows.from((name, since)).through((name, now)), paging, now)
+    } else {
+      rows = state.slots.all_by(it => it.missing_by_time)
+      latest_first(state, rows.from(since).through(now), paging, now)
+    }
   })
+}
+
+fn latest_first<O: store.Order<SlotKey, Slot, store.OnDisk>>(
+  state: State,
+  take rows: store.Iter<SlotKey, Slot, store.OnDisk, O>,
+  paging: Paging,
+  now: Moment,
+) -> MissingPage {
+  page = rows.reversed().page(paging.cursor, paging.limit, (key, _) => report(state, key, now))
+  MissingPage { missing: page.items, next: page.next }
 }
