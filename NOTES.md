@@ -29,99 +29,109 @@ None.
     affected.
 
 ## Other rules
+### Jobs and slots
 - An expression has five fields with lists, ranges, steps and three-letter names, or is a shorthand
   such as `@daily`. `@reboot`, `L`, `#`, `?` and one that names only dates like 30 February are
   refused.
 - A slot has to match both day fields, so `0 0 13 * fri` is due only on Friday the 13th. Most cron
   daemons run that line on every 13th and every Friday, so such a job is accepted with a `warning`.
-- Expressions, days, weeks and months are in UTC, whatever time zone a job's machine is in.
 - A job runs on one machine. For the same work on several, define a job for each, so that one can't
   cover for another.
-- A job has slots only from when it's defined, and none while it's paused. To retire a job, pause
-  it: it can't be deleted. A paused job still takes uploads and is still pruned.
-- A run is matched to the latest slot at or before its start, if it started within that slot's grace
-  period. Any other run, such as a rerun by hand hours later, is kept with no slot. Several runs may
-  be matched to one slot.
-- The grace period is from a minute to 31 days. It should cover the job's running time too, since
-  the log comes at the end. A log that arrives later still fills its slot, which is then no longer
-  missing.
-- A new grace period applies to the slots that are still waiting, and to later uploads. It doesn't
-  take back a slot whose grace period was over, even if that's still waiting to be recorded.
-- The missing lists and `overdue` go by the server's clock as it now reads, wherever it has been. If
-  it's set back, a missing slot is left out until its grace period is over again. README.md has the
-  limit for a job that's saved while the clock is wrong.
+- To retire a job, pause it. A paused job still takes uploads and is still pruned.
+- The grace period is from a minute to 31 days, and each count in `keep` is at most 10,000.
+- A run that starts outside every slot's grace period is kept with no slot. Several runs may be
+  matched to one slot, and one that exits with an error fills its slot like any other.
+- A log that arrives after the grace period still fills its slot, which is then no longer missing.
+- A new grace period applies to the slots that are still waiting, and to later uploads.
+- A run is identified by its job and its start. The same log and exit code again get 200, and
+  different ones get 409. A start before 1970, or over five minutes ahead of the server, gets 400,
+  and a log over 256 MiB gets 413.
+
+### Incidents and alerts
+- A run with no exit code is a success. Outcomes are ordered by the slot's time or the run's start,
+  not by arrival, and a run wins a tie. A run isn't an outcome while its start is over five minutes
+  ahead of the clock, though it's still the job's `last_run`.
+- An incident opens within a few seconds. Of slots that go missing together, it names the first
+  after the job's last run.
+- Once a job is resumed, only a slot after that moment, or a start in that second or later, counts,
+  however late an earlier one goes missing or is uploaded. A run that was uploaded before the resume
+  doesn't count, even if its start is later, unless that was over five minutes ahead of the clock.
+- An alert's 2xx has to come within 30 seconds, and a redirect isn't followed. Otherwise it's tried
+  again with the same body, after waits that double from a second to five minutes, whatever
+  Retry-After says. Its three days begin at its first failed try, and giving it up is logged.
+- A job's next alert isn't tried until the one before is delivered or given up. Uploads don't wait
+  for it. Other jobs' alerts can, if many tries hang at once: with a receiver that hung on 600 jobs'
+  alerts, another job's took 25 seconds.
+- An invalid `ALERT_URL` stops the start. Without one, no alert is made. An incident that opened
+  then still gets a `closed` alert if it closes once the setting is there. Alerts that are already
+  waiting are kept, and are sent when the setting is back.
+
+### Pruning and deleting
+- If the service was down at midnight, it prunes at its next start.
+- A week begins on Monday. A log counts toward the day of its slot, or of its start if it has none,
+  and "newest" goes by start, not by upload. The latest days go by their dates, even if a longer
+  grace period has filed a newer log under an earlier one.
+- The three counts overlap. Each starts from the newest log, so one log can be the one that's kept
+  for its day, its week and its month.
+- A log or a new `keep` that arrives while its job is being pruned counts for the rest of that
+  night.
+- Once a deleted log's file is gone, it no longer counts against its job's room.
+
+### Access and replies
+- Everyone on the team can read every log and redefine every job. A key works until it's revoked.
+  For a forgotten password, the admin removes the person and adds them again.
+- To replace an admin, restart with a new `ADMIN_NAME`. The new admin can remove the earlier ones,
+  who can't remove them, and should revoke the keys that they made.
+- A machine that uploads to another machine's job gets the same 404 as for a job that doesn't exist.
+- Long JSON replies are gzipped for a client that accepts that. Logs are sent uncompressed.
+
+### A full disk, or a long outage
 - The service is behind with a job if it's a minute late in recording a missed slot or an incident,
   or hasn't yet recorded that the clock was set back by over a minute. A request to save or show
   that job, its missing slots or its incidents then waits up to three seconds for it to catch up, or
   gets 503 `behind`. So do the lists for all jobs, but other jobs' own routes still work.
-- On data from a release that didn't remember longer grace periods, the first start takes the slots
-  that a job had checked as past their grace, unless it had checked one that hasn't come.
-- A run is identified by its job and its start. The same log and exit code again get 200, and
-  different ones get 409. A start before 1970, or over five minutes ahead of the server, gets 400.
-- A run that exits with an error fills its slot, and is kept or pruned like any other.
-- A failure is a slot that's listed as missing, or a run with an exit code other than 0. Any other
-  run is a success. These outcomes are ordered by the slot's time or the run's start, not by
-  arrival, and a run wins a tie. A run isn't an outcome while its start is over five minutes ahead
-  of the clock.
-- An incident opens within a few seconds when a job's latest outcome is a failure and it has none
-  open. Of slots that go missing together, it names the first after the job's last run. Further
-  failures leave it as it is.
-- An incident closes when a success is uploaded that's the latest outcome, or when the job is
-  paused. No other change to the job closes one.
-- A paused job opens no incident. Once it's resumed, only a slot after that moment, or a start in
-  that second or later, counts, however late an earlier one goes missing or is uploaded. A run that
-  was uploaded before the resume doesn't count, even if its start is later, unless that was over
-  five minutes ahead of the clock.
-- Setting the clock back closes no incident. The failures that count from then on are those after
-  the job's latest outcome at the time that the clock then shows, even if the job was resumed at a
-  time that now lies ahead.
-- At the first start on data from before incidents, each unpaused job whose latest outcome is a
-  failure gets an incident for that failure, even if others came just before it, or the job has been
-  resumed since.
-- An alert is delivered by any 2xx within 30 seconds, and a redirect isn't followed. Otherwise it's
-  tried again with the same body, after waits that double from a second to five minutes, whatever
-  Retry-After says. Three days after its first failed try, it's given up, and that's logged.
-- A job's next alert isn't tried until the one before is delivered or given up. Uploads don't wait
-  for it. Other jobs' alerts can, if many tries hang at once: with a receiver that hung on 600 jobs'
-  alerts, another job's took 25 seconds.
-- Without `ALERT_URL`, no alert is made. An incident that opened then still gets a `closed` alert if
-  it closes once the setting is there. Alerts that are already waiting are kept, and are sent when
-  the setting is back.
-- Pruning is at midnight UTC, or at the next start if the service was down then. A week begins on
-  Monday. A log counts toward the day of its slot, or of its start if it has none, and "newest" goes
-  by start, not by upload. The latest days go by their dates, even if a longer grace period has
-  filed a newer log under an earlier one.
-- The recent days, weeks and months are the latest that have a log, not the latest on the calendar,
-  so a job that stops doesn't lose its history.
-- The three counts overlap. Each starts from the newest log, so one log can be the one that's kept
-  for its day, its week and its month.
-- A log or a new `keep` that arrives while its job is being pruned counts for the rest of that
-  night. Raising the counts brings no log back.
-- A deleted log's download gets 410 `deleted`, and a pruned one's gets 410 `pruned`. Deleting either
-  gets 204 and changes nothing, and no upload brings either back.
-- Within a few minutes, a deleted log's file is gone from the data folder, and no longer counts
-  against its job's room. A download that had already begun isn't cut off.
-- A machine that uploads to another machine's job gets the same 404 as for a job that doesn't exist.
-- Long JSON replies are gzipped for a client that accepts that. Logs are sent uncompressed.
-- Everyone on the team can read every log and redefine every job. Only an admin manages people and
-  keys, and a key works until it's revoked. For a forgotten password, the admin removes the person
-  and adds them again.
-- To replace an admin, restart with a new `ADMIN_NAME`. The new admin can remove the earlier ones,
-  who can't remove them, and should revoke the keys that they made.
-- The limits are 256 MiB for a log, 64 GiB and 100,000 kept logs for a job, 10,000 for each count in
-  `keep`, and 10,000 jobs. A run whose log is refused isn't recorded, so its slot goes missing.
-- The wrapper retries for about a minute if the service is down or busy, or the connection breaks,
-  and says nothing if a try succeeds. After that, or at once on a refusal such as 401, 404 or 409,
-  it prints the log, and the slot goes missing. Time that a try spends waiting for an answer counts
-  toward that minute, so one that times out is usually the last.
-- Of output over 256 MiB, the wrapper uploads the first 100 MiB, a newline, the line
-  `archive-run: N bytes left out`, and the last 100 MiB. It prints one line to say so, and if the
-  upload fails, it prints that shortened log.
-- The wrapper outlasts HUP, INT, QUIT, ABRT, USR1, USR2, PIPE, ALRM, TERM, XCPU, XFSZ, VTALRM and
-  PROF. It waits for its job and uploads the log, and doesn't pass a signal on. To stop a job,
-  signal the job or its process group, as `timeout` does. A signal in the instant before the job
-  starts doesn't reach it, and the job may then run as usual.
-- If a job leaves a process running that has its output open, the log is uploaded five seconds after
-  the job ends.
-- The wrapper keeps the log under `TMPDIR`. If it can't make a folder there, or the job removes
-  that, the log is printed and not uploaded. If the disk fills up, it uploads what fit and says so.
+- On a full disk, logs can still be listed, downloaded and deleted, but alerts may wait. Catching up
+  starts within a minute of there being room.
+- The service frees a reserve of its own when the disk fills. If another program takes that too, a
+  deletion may get 507, and a restart may exit and say that it needs room.
+
+### A wrong clock
+- The missing lists and `overdue` go by the server's clock as it now reads, wherever it has been. If
+  it's set back, a missing slot is left out until its grace period is over again. Skipping the slots
+  that a job no longer has adds about a second to a list for each half a million.
+- A job that's saved while the clock is ahead keeps its old slots, or none if it's new, until that
+  time really comes. If its grace period was made longer, the slots that were past the old one at
+  that time count as past it from then on.
+- A job that's saved while the clock is behind has the new slots and grace period from that time on.
+  So a pause or a new expression can drop slots that were really missed, and a longer grace period
+  can hold them back.
+- Setting the clock back closes no incident, and takes back no alert. The failures that count from
+  then on are those after the job's latest outcome at the time that the clock then shows, even if
+  the job was resumed at a time that now lies ahead.
+- If a midnight passes while the clock is ahead, a log with a wrong start can be kept in place of a
+  real one.
+- An alert's three days go by the clock, so a jump ahead can give up one that's failing sooner.
+
+### The first start on older data
+- If the release didn't remember longer grace periods, the slots that a job had checked are taken as
+  past their grace, unless it had checked one that hasn't come.
+- If it had no incidents, each unpaused job whose latest outcome is a failure gets an incident for
+  that failure, even if others came just before it, or the job has been resumed since.
+
+### The wrapper
+- It retries for about a minute if the service is down or busy, or the connection breaks, and says
+  nothing if a try succeeds. After that, or at once on a refusal such as 401, 404 or 409, it prints
+  the log. Time that a try spends waiting for an answer counts toward that minute, so one that times
+  out is usually the last.
+- It can't see a proxy pass on bytes that the proxy has already taken in, so that counts as silence.
+  Without Linux's /proc, it can't see bytes leave its own machine's buffers either, and it doesn't
+  retry an upload that breaks after more than about a minute.
+- Between the two ends of a log over 256 MiB, it puts a newline and the line
+  `archive-run: N bytes left out`. It prints one line to say so, and if the upload fails, it prints
+  that shortened log.
+- It outlasts HUP, INT, QUIT, ABRT, USR1, USR2, PIPE, ALRM, TERM, XCPU, XFSZ, VTALRM and PROF. It
+  waits for its job and uploads the log, and doesn't pass a signal on. To stop a job, signal the job
+  or its process group, as `timeout` does. A signal in the instant before the job starts doesn't
+  reach it, and the job may then run as usual.
+- It keeps the log under `TMPDIR`. If it can't make a folder there, or the job removes that, the log
+  is printed and not uploaded. If the disk fills up, it uploads what fit and says so.
